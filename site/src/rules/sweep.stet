@@ -1,0 +1,99 @@
+// A proof that testing a rim's points between moves is enough. No disc can slip in between two
+// points, and no point can jump over a disc. Nothing in this file is run.
+import ./clearance { Disc, Point, longest_edge, longest_stride, margin }
+
+spec data Offset { x: Int, y: Int }
+
+spec fn offset(point: Point, disc: Disc) -> Offset {
+  Offset { x: point.x - disc.center.x, y: point.y - disc.center.y }
+}
+
+spec fn minus(a: Offset, b: Offset) -> Offset { Offset { x: a.x - b.x, y: a.y - b.y } }
+
+spec fn squared(a: Offset) -> Int { a.x * a.x + a.y * a.y }
+
+// The place that's `part / whole` of the way from a to b, times `whole` so that it's exact.
+spec fn between(a: Offset, b: Offset, part: Int, whole: Int) -> Offset {
+  Offset { x: (whole - part) * a.x + part * b.x, y: (whole - part) * a.y + part * b.y }
+}
+
+// Let a rim slide straight from one place that the yard allows to the next. Take the spot that's
+// `along / whole` of the way down any edge, at the moment that's `moment / whole` of the way
+// through the move. That spot is outside every disc.
+pub proof fn no_part_of_a_rim_ever_enters_a_disc(
+  from: [Point],
+  to: [Point],
+  discs: [Disc],
+  which: Size,
+  edge: Size,
+  along: Int,
+  moment: Int,
+  whole: Int,
+) {
+  require clearance.is_clear(from, discs) and clearance.is_clear(to, discs)
+  require clearance.has_short_edges(from) and clearance.has_short_edges(to)
+  require clearance.is_short_stride(from, to)
+  require which < discs.size and edge < from.size
+  require 0 < whole and 0 <= along <= whole and 0 <= moment <= whole
+
+  spec disc = discs[which]
+  spec next = clearance.next_point(edge, from.size)
+  spec start = between(offset(from[edge], disc), offset(from[next], disc), along, whole)
+  spec end = between(offset(to[edge], disc), offset(to[next], disc), along, whole)
+  claim squared(between(start, end, moment, whole))
+    > disc.radius * disc.radius * (whole * whole) * (whole * whole)
+
+  (a, b) = (offset(from[edge], disc), offset(from[next], disc))
+  (c, d) = (offset(to[edge], disc), offset(to[next], disc))
+  kept = (disc.radius + margin) * (disc.radius + margin)
+  (edge_sag, stride_sag) = (longest_edge * longest_edge / 4, longest_stride * longest_stride / 4)
+  scale = whole * whole
+
+  // The spot is well outside the disc before and after the move, and it doesn't go far.
+  chord_stays_out(a, b, along, whole, kept, edge_sag)
+  chord_stays_out(c, d, along, whole, kept, edge_sag)
+  chord_stays_in(minus(a, c), minus(b, d), along, whole, 4 * stride_sag)
+  prove minus(start, end) == between(minus(a, c), minus(b, d), along, whole)
+
+  // So its own path is one more short chord, and the margin covers the sag of both.
+  chord_stays_out(start, end, moment, whole, (kept - edge_sag) * scale, stride_sag * scale)
+  prove kept - edge_sag - stride_sag > disc.radius * disc.radius
+  prove scale * scale > 0
+}
+
+// A short line between two places that are far from the origin stays nearly as far from it.
+proof fn chord_stays_out(a: Offset, b: Offset, part: Int, whole: Int, least: Int, sag: Int) {
+  require 0 <= part <= whole
+  require squared(a) >= least and squared(b) >= least and squared(minus(a, b)) <= 4 * sag
+  claim squared(between(a, b, part, whole)) >= (least - sag) * (whole * whole)
+
+  rest = whole - part
+  stewart(a, b, part, whole)
+  prove whole * rest * squared(a) >= whole * rest * least
+  prove whole * part * squared(b) >= whole * part * least
+  prove squared(minus(a, b)) >= 0
+  prove part * rest * squared(minus(a, b)) <= part * rest * (4 * sag)
+  prove (rest - part) * (rest - part) >= 0
+  prove 4 * part * rest * sag <= whole * whole * sag
+}
+
+// A line between two places that are near the origin stays as near.
+proof fn chord_stays_in(a: Offset, b: Offset, part: Int, whole: Int, most: Int) {
+  require 0 <= part <= whole and squared(a) <= most and squared(b) <= most
+  claim squared(between(a, b, part, whole)) <= most * (whole * whole)
+
+  rest = whole - part
+  stewart(a, b, part, whole)
+  prove whole * rest * squared(a) <= whole * rest * most
+  prove whole * part * squared(b) <= whole * part * most
+  prove squared(minus(a, b)) >= 0
+  prove part * rest * squared(minus(a, b)) >= 0
+}
+
+// Stewart's theorem gives the distance from a triangle's corner to a place on the opposite side.
+proof fn stewart(a: Offset, b: Offset, part: Int, whole: Int) {
+  claim squared(between(a, b, part, whole))
+    == whole * (whole - part) * squared(a)
+      + whole * part * squared(b)
+      - part * (whole - part) * squared(minus(a, b))
+}
