@@ -1,0 +1,123 @@
+// Everything solid on the slab. Other modules can only propose changes to it, and those that would
+// break a rule are refused.
+import shading { Vec2 }
+import ../bakery/outline
+import ../bakery/shape { Handle, Pose, Shape }
+import ./clearance { Disc, Point, Rim, clears, is_clear }
+import ./roster { LoadId, Roster }
+
+pub type Material = wall | pebble
+pub data Obstacle { material: Material, discs: List<Disc> }
+
+// The rules are about `rim`, but `shape` and `pose` are what's drawn, so they have to agree.
+pub type Load {
+  pub readonly id: LoadId,
+  pub readonly shape: Frozen<Shape>,
+  pub readonly pose: Pose,
+  pub readonly rim: Rim,
+}
+  claim @rim == rim_at(@shape, @pose)
+  claim clearance.has_short_edges(@rim) and clearance.is_on_slab(@rim)
+
+pub fn rim_at(shape: Shape, pose: Pose) -> Rim {
+  shape.points.map(point => Point.near(pose.place(point)))
+}
+
+pub fn Load.covers(self, at: Vec2) -> Bool {
+  (at - @pose.center).length() <= @shape.reach and outline.encloses(@shape.points, @pose.local(at))
+}
+
+pub fn Load.handle(self, place: Size) -> Handle { @pose.place_handle(@shape.handles[place]) }
+
+pub type Yard {
+  pub readonly obstacles: List<Obstacle> = [],
+  pub readonly loads: List<Load> = [],
+  next_id: LoadId = 0,
+}
+  // No load's rim ever touches a wall or a pebble.
+  claim every load in @loads {
+    every obstacle in @obstacles { is_clear(load.rim, obstacle.discs) }
+  }
+
+pub fn Yard.new() -> Yard { Yard {} }
+
+pub fn Yard.find_load(self, id: LoadId) -> Size? { @loads.find_where(load => load.id == id) }
+
+fn Yard.has_room_for(self, rim: [Point]) -> Bool {
+  clearance.has_short_edges(rim)
+    and clearance.is_on_slab(rim)
+    and @obstacles.all(obstacle => clears(rim, obstacle.discs))
+}
+
+// ## Loads
+
+// This is the only way that a load can move.
+pub fn Yard.carry(edit self, which: Size, pose: Pose, roster: Roster) -> Bool {
+  require which < @loads.size
+  spec before = old @loads[which]
+  spec wanted = rim_at(before.shape, pose)
+  spec has_quorum = roster.crew_size(before.id) >= before.shape.quorum
+  claim result
+    == (has_quorum and clearance.is_short_stride(before.rim, wanted) and old @has_room_for(wanted))
+  claim if result { identical(@loads[which].pose, pose) } else { identical(self, old self) }
+  claim @loads[which].id == before.id and identical(@loads[which].shape, before.shape)
+  claim @loads.size == old @loads.size and identical(@obstacles, old @obstacles)
+  claim every other in 0..@loads.size {
+    other == which or identical(@loads[other], old @loads[other])
+  }
+
+  // Whatever its quorum is, a load never slides off by itself or with a single ant.
+  claim if roster.crew_size(before.id) < 2 { identical(self, old self) }
+
+  if roster.crew_size(@loads[which].id) < @loads[which].shape.quorum { return false }
+  rim = rim_at(@loads[which].shape, pose)
+  if not (clearance.is_short_stride(@loads[which].rim, rim) and @has_room_for(rim)) { return false }
+  @loads[which] = Load { ..@loads[which], pose, rim }
+  true
+}
+
+// It's refused if the load would touch an obstacle or cover one.
+pub fn Yard.drop(edit self, shape: Frozen<Shape>, pose: Pose) -> LoadId? {
+  claim if result is none { identical(self, old self) }
+  claim identical(@loads[..old @loads.size], old @loads[..])
+
+  rim = rim_at(shape, pose)
+  if not @has_room_for(rim) { return none }
+  load = Load { id: @next_id, shape, pose, rim }
+  if @obstacles.any(obstacle => is_under(obstacle, load)) { return none }
+  @loads.push(load)
+  @next_id += 1
+  @next_id - 1
+}
+
+pub fn Yard.remove_load(edit self, which: Size) -> Load {
+  require which < @loads.size
+  claim identical(@loads, old @loads[..which] + old @loads[which + 1..])
+
+  @loads.remove(which)
+}
+
+// ## Obstacles
+
+pub fn Yard.can_build(self, obstacle: Obstacle) -> Bool {
+  @loads.all(load => clears(load.rim, obstacle.discs) and not is_under(obstacle, load))
+}
+
+pub fn Yard.build(edit self, take obstacle: Obstacle) -> Bool {
+  claim identical(@loads, old @loads)
+
+  if not @can_build(obstacle) { return false }
+  @obstacles.push(obstacle)
+  true
+}
+
+pub fn Yard.demolish(edit self, which: Size) -> Obstacle {
+  require which < @obstacles.size
+  claim identical(@loads, old @loads)
+
+  @obstacles.remove(which)
+}
+
+fn is_under(obstacle: Obstacle, load: Load) -> Bool {
+  obstacle.discs.any(disc => load.covers(disc.center.in_mm()))
+}
