@@ -1,0 +1,132 @@
+// A number for every place on the slab. Free ants find their way by these, and carriers can't.
+import shading { Vec2, mix, vec2 }
+import ../rules/clearance { Disc }
+import ../rules/yard { Obstacle }
+import ./slab
+
+const spacing = 2
+const columns = clearance.slab_width / 1000 / spacing + 1
+const rows = clearance.slab_height / 1000 / spacing + 1
+
+// Nothing cares about an obstacle that's farther off than this.
+const plenty_of_room = 6
+
+// It's the length of a walk that can't be made.
+pub const no_way = 10_000
+
+pub type Field { values: List<F32> }
+
+// A walk to this place counts as `extra` millimeters longer than it is.
+pub data Goal { at: Vec2, extra: F32 = 0 }
+
+// Blends the four nearest values.
+pub fn Field.at(self, place: Vec2) -> F32 {
+  (k, part) = corner_before(place)
+  top = mix(@values[k], @values[k + 1], part.x)
+  mix(top, mix(@values[k + columns], @values[k + columns + 1], part.x), part.y)
+}
+
+// The direction in which the values grow fastest, or zero where they're level.
+pub fn Field.uphill(self, place: Vec2) -> Vec2 {
+  (k, part) = corner_before(place)
+  (a, b, c, d) = (@values[k], @values[k + 1], @values[k + columns], @values[k + columns + 1])
+  vec2(mix(b - a, d - c, part.y), mix(c - a, d - b, part.x)).normalize_or_zero()
+}
+
+fn corner_before(place: Vec2) -> (Int, Vec2) {
+  (column, row) = cell_of(place)
+  part = place / spacing - vec2(F32(column), F32(row))
+  (row * columns + column, part.map(shading.saturate))
+}
+
+fn cell_of(place: Vec2) -> (Int, Int) {
+  (
+    (place.x / spacing).to_int_clamped(0, columns - 2),
+    (place.y / spacing).to_int_clamped(0, rows - 2),
+  )
+}
+
+fn place_of(k: Int) -> Vec2 { vec2(F32(k % columns), F32(k / columns)) * spacing }
+
+// ## Room
+
+// How far each place is from the nearest obstacle or edge.
+pub fn room_among(obstacles: [Obstacle]) -> Field {
+  var room = Field {
+    values: List.filled_by(
+      columns * rows,
+      k => min(slab.distance_to_edge(place_of(k)), plenty_of_room),
+    ),
+  }
+
+  for obstacle in obstacles {
+    for disc in obstacle.discs { room.make_way_for(disc) }
+  }
+
+  room
+}
+
+fn Field.make_way_for(edit self, disc: Disc) {
+  reach = disc.radius_in_mm() + plenty_of_room
+  (left, top) = cell_of(disc.center.in_mm() - reach)
+  (right, bottom) = cell_of(disc.center.in_mm() + reach)
+  for row in top..=bottom + 1 {
+    for k in row * columns + left..=row * columns + right + 1 {
+      @values[k] = min(@values[k], slab.distance_to(disc, place_of(k)))
+    }
+  }
+}
+
+// ## Walks
+
+// How far one ant has to walk from each place to the nearest goal. The lengths spread outward from
+// the goals, and a place is visited again whenever a neighbor finds a shorter way.
+pub fn walks_to(goals: [Goal], room: Field) -> Field {
+  var walks = Field { values: List.filled(columns * rows, no_way) }
+  var queue = Deque<Int>(), is_queued = List.filled(columns * rows, false)
+  for goal in goals {
+    (k, _) = corner_before(goal.at + spacing / 2)
+    if room.values[k] <= 0 { continue }
+    walks.values[k] = min(walks.values[k], goal.extra)
+    queue.push_back(k)
+  }
+
+  // The slab's border has no room, so every place in the queue has four neighbors.
+  while queue.pop_front() is some(k) {
+    is_queued[k] = false
+    for next in [k - 1, k + 1, k - columns, k + columns] {
+      if room.values[next] > 0 and walks.shorten(next, room.values[next]) and not is_queued[next] {
+        is_queued[next] = true
+        queue.push_back(next)
+      }
+    }
+  }
+
+  walks
+}
+
+// Works out a walk's length from its neighbors', as a wave front would cross the place. Returns
+// whether it got shorter by enough to matter. Tight spots cost more, so walks swing wide of
+// corners.
+fn Field.shorten(edit self, k: Int, room: F32) -> Bool {
+  cost = spacing * (1 + (plenty_of_room - room) * 0.3)
+  across = min(@values[k - 1], @values[k + 1])
+  down = min(@values[k - columns], @values[k + columns])
+  lag = (across - down).abs()
+  length = if lag >= cost {
+    min(across, down) + cost
+  } else {
+    (across + down + (2 * cost * cost - lag * lag).sqrt()) / 2
+  }
+
+  if length > @values[k] - 0.05 { return false }
+  @values[k] = length
+  true
+}
+
+// The direction of a spot that's a little way along the shortest walk, or none if there's no walk.
+pub fn Field.bearing(self, from: Vec2) -> Vec2? {
+  var at = from
+  for _ in 0..20 { at -= @uphill(at) * 1.5 }
+  if @at(at) < no_way / 2 { (at - from).normalize() } else { none }
+}
