@@ -1,0 +1,83 @@
+// The whole world, and the order in which things happen in a tick.
+import shading { Vec2 }
+import ../bakery/shape { Pose, Shape }
+import ../rules/roster { LoadId, Roster, Ticks }
+import ../rules/yard { Yard }
+import ./ant { Ant }
+import ./carrying
+import ./dice { Dice }
+import ./field { Field, Goal }
+import ./foraging
+import ./haul { Haul }
+import ./slab
+import ./ticks { tick_seconds, ticks_a_second }
+
+pub const population = 420
+pub const usual_memory_seconds = 4
+
+// The yard and the roster keep their own rules, so the rest of the world can be open. `room`,
+// `home` and `food` are how far each place is from an obstacle, from the nest and from a free grip.
+pub data World {
+  yard: Yard,
+  roster: Roster,
+  ants: List<Ant>,
+  hauls: Map<LoadId, Haul> = Map(),
+  room: Field,
+  home: Field,
+  food: Field,
+  dice: Dice,
+  tick: Ticks = 0,
+  memory_seconds: F32 = usual_memory_seconds,
+  delivered: Size = 0,
+}
+
+// A bare slab, with all of the ants still in the nest.
+pub fn World.new(seed: Int) -> World {
+  var dice = Dice(seed), ants = List<Ant>()
+  for _ in 0..population {
+    var newborn = Ant { at: slab.nest, heading: dice.heading(), quirk: dice.between(0, 1) }
+    newborn.begin(:indoors, dice.between(0, 8))
+    ants.push(newborn)
+  }
+
+  room = field.room_among([])
+  (home, food) = (field.walks_to([Goal { at: slab.nest }], room), field.walks_to([], room))
+  World { yard: Yard(), roster: Roster(population), ants, room, home, food, dice }
+}
+
+// It starts again each hour, since an F32 couldn't count a long day in ticks.
+pub fn World.time(self) -> F32 { F32(@tick % (3600 * ticks_a_second)) * tick_seconds }
+
+pub fn World.step(edit self) {
+  @tick += 1
+  if @tick % ticks_a_second == 0 { @food = foraging.scent_of_food(self) }
+  foraging.step(edit self)
+  carrying.step(edit self)
+  @roster.fade_memories()
+  for which in reverse 0..@yard.loads.size {
+    if (@yard.loads[which].pose.center - slab.nest).length() < 10 {
+      @remove_load(which)
+      @delivered += 1
+    }
+  }
+}
+
+// Call this after changing the obstacles.
+pub fn World.survey(edit self) {
+  @room = field.room_among(@yard.obstacles)
+  @home = field.walks_to([Goal { at: slab.nest }], @room)
+}
+
+pub fn World.add_load(edit self, shape: Frozen<Shape>, pose: Pose) -> LoadId? {
+  id = try @yard.drop(shape, pose)
+  @hauls[id] = Haul(@yard.loads[@yard.loads.size - 1])
+  id
+}
+
+pub fn World.remove_load(edit self, which: Size) {
+  id = @yard.remove_load(which).id
+  _ = @hauls.swap_remove(id)
+  for k in 0..@ants.size {
+    if @roster.holds[k]?.grip.load == id { carrying.let_go(edit self, k) }
+  }
+}
