@@ -13,7 +13,7 @@ const top_speed = 17
 const berth = F32(clearance.margin) / 1000 + 0.08
 
 // Loads stay this many microns apart, which leaves room for the ants between them.
-const gap_between_loads = 3_000
+pub const gap_between_loads = 3_000
 
 pub data Tug { at: Vec2, force: Vec2 }
 

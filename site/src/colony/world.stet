@@ -6,18 +6,21 @@ import ../rules/yard { Yard }
 import ./ant { Ant }
 import ./carrying
 import ./dice { Dice }
+import ./dropping
 import ./field { Field, Goal }
 import ./foraging
 import ./haul { Haul }
+import ./scenes { Scene }
 import ./slab
 import ./ticks { tick_seconds, ticks_a_second }
 
 pub const population = 420
-pub const usual_memory_seconds = 4
+pub const usual_memory_seconds = 3
 
 // The yard and the roster keep their own rules, so the rest of the world can be open. `room`,
 // `home` and `food` are how far each place is from an obstacle, from the nest and from a free grip.
 pub data World {
+  scene: Scene,
   yard: Yard,
   roster: Roster,
   ants: List<Ant>,
@@ -29,10 +32,11 @@ pub data World {
   tick: Ticks = 0,
   memory_seconds: F32 = usual_memory_seconds,
   delivered: Size = 0,
+  next_recipe: Size = 0,
 }
 
-// A bare slab, with all of the ants still in the nest.
-pub fn World.new(seed: Int) -> World {
+// It has no crackers yet, and all of the ants are still in the nest.
+pub fn World.new(scene: Scene, seed: Int) -> World {
   var dice = Dice(seed), ants = List<Ant>()
   for _ in 0..population {
     var newborn = Ant { at: slab.nest, heading: dice.heading(), quirk: dice.between(0, 1) }
@@ -40,9 +44,11 @@ pub fn World.new(seed: Int) -> World {
     ants.push(newborn)
   }
 
-  room = field.room_among([])
+  var solids = Yard()
+  for obstacle in scene.obstacles(edit dice) { _ = solids.build(obstacle) }
+  room = field.room_among(solids.obstacles)
   (home, food) = (field.walks_to([Goal { at: slab.nest }], room), field.walks_to([], room))
-  World { yard: Yard(), roster: Roster(population), ants, room, home, food, dice }
+  World { scene, yard: solids, roster: Roster(population), ants, room, home, food, dice }
 }
 
 // It starts again each hour, since an F32 couldn't count a long day in ticks.
@@ -51,6 +57,7 @@ pub fn World.time(self) -> F32 { F32(@tick % (3600 * ticks_a_second)) * tick_sec
 pub fn World.step(edit self) {
   @tick += 1
   if @tick % ticks_a_second == 0 { @food = foraging.scent_of_food(self) }
+  if @tick % (3 * ticks_a_second) == 1 { dropping.drop_by_chance(edit self) }
   foraging.step(edit self)
   carrying.step(edit self)
   @roster.fade_memories()

@@ -2,7 +2,7 @@ import shading { vec2 }
 import ../bakery/recipes { Recipe }
 
 test "scouts find a cracker, call a crew and bring it home" {
-  var world = World(1)
+  var world = World(:bare, 1)
   expect world.add_load(Frozen.of(Recipe.round.bake()), Pose { center: vec2(200, 60) }) == 0
   while world.delivered == 0 and world.time() < 90 { world.step() }
   expect world.delivered == 1
