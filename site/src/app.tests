@@ -1,0 +1,49 @@
+// These open the page on a GPU and look at its picture. Places are in millimeters on the slab.
+import test_tabs { BrowserTab, TestColor, css, open_blank_tab, wait }
+
+with test_tabs
+
+// The test's GPU is slow, so it only draws when the test looks.
+fn open_page() -> BrowserTab {
+  tab = open_blank_tab()
+  tab.add_gpu()
+  tab.resize(1100, 760)
+  tab.set_gpu_drawing(false)
+  tab.visit("/")
+  tab
+}
+
+fn look(tab: BrowserTab) {
+  tab.set_gpu_drawing(true)
+  wait(35ms)
+  tab.set_gpu_drawing(false)
+}
+
+// Until the view is moved, the slab is centered, with at least 8 mm of moss around it.
+fn pixel_of(tab: BrowserTab, x: F64, y: F64) -> (F64, F64) {
+  box = tab.bounding_box(css("canvas"))
+  scale = min(box.width / 336, box.height / 206)
+  (box.width / 2 + (x - 160) * scale, box.height / 2 + (y - 95) * scale)
+}
+
+fn color_at(tab: BrowserTab, x: F64, y: F64) -> TestColor {
+  (column, row) = pixel_of(tab, x, y)
+  tab.color_at(css("canvas"), column, row)
+}
+
+fn is_slate(c: TestColor) -> Bool { c.b > c.r + 15 and 50 < c.b < 115 }
+fn is_moss(c: TestColor) -> Bool { c.g > c.r and c.g > c.b + 10 }
+fn is_soil(c: TestColor) -> Bool { c.r > c.g > c.b }
+fn is_black(c: TestColor) -> Bool { c.r + c.g + c.b < 20 }
+fn is_brick(c: TestColor) -> Bool { c.r > 110 and c.r > c.g + 35 and c.g > c.b }
+fn is_pebble(c: TestColor) -> Bool { min(c.r, c.b) > 120 and (c.r - c.b).abs() < 35 }
+
+test "the first screen has slate, moss, a nest, pebbles and a wall with a door" {
+  tab = open_page()
+  look(tab)
+  expect is_slate(color_at(tab, 300, 50))
+  expect is_moss(color_at(tab, 160, -6))
+  expect is_black(color_at(tab, 288, 95)) and is_soil(color_at(tab, 298, 95))
+  expect is_pebble(color_at(tab, 75, 137))
+  expect is_brick(color_at(tab, 204.8, 11)) and is_slate(color_at(tab, 201.5, 29))
+}
