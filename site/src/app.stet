@@ -5,7 +5,7 @@ import graphics
 import shading { vec2 }
 import ./colony/ticks { tick_seconds }
 import ./colony/world { World }
-import ./picture/painter
+import ./picture/painter { Painter }
 import ./viewport { Viewport }
 
 var screen: HTMLCanvasElement? = none
@@ -27,7 +27,7 @@ task find_gpu {
 task play {
   run while @has_gpu == true and @screen is some(canvas)
 
-  var world = World(:garden, 3), sight = Viewport()
+  var world = World(:garden, 3), sight = Viewport(), artist = Painter()
   var last_frame = await Window.next_frame(), unspent = tick_seconds / 4.0
   loop {
     now = await Window.next_frame()
@@ -42,7 +42,7 @@ task play {
 
     graphics.resize_to_display(canvas)
     sight.resize(vec2(F32(canvas.client_width), F32(canvas.client_height)))
-    painter.draw(canvas, world, sight.camera())
+    artist.draw(canvas, world, sight.camera())
   }
 }
 

@@ -31,14 +31,31 @@ fn color_at(tab: BrowserTab, x: F64, y: F64) -> TestColor {
   tab.color_at(css("canvas"), column, row)
 }
 
+// How many of 90 places around a circle have a color of some kind.
+fn count_around(
+  tab: BrowserTab,
+  x: F64,
+  y: F64,
+  radius: F64,
+  is_wanted: fn(TestColor) -> Bool,
+) -> Int {
+  angles = List.filled_by(90, k => F64(k * 4).to_radians())
+  angles.count(
+    angle => is_wanted(color_at(tab, x + angle.cos() * radius, y + angle.sin() * radius))
+  )
+}
+
+fn is_ant(c: TestColor) -> Bool { c.r > 110 and c.r > c.g + 55 and c.g < 135 }
 fn is_slate(c: TestColor) -> Bool { c.b > c.r + 15 and 50 < c.b < 115 }
 fn is_moss(c: TestColor) -> Bool { c.g > c.r and c.g > c.b + 10 }
 fn is_soil(c: TestColor) -> Bool { c.r > c.g > c.b }
 fn is_black(c: TestColor) -> Bool { c.r + c.g + c.b < 20 }
 fn is_brick(c: TestColor) -> Bool { c.r > 110 and c.r > c.g + 35 and c.g > c.b }
+fn is_cracker(c: TestColor) -> Bool { c.r > 170 and c.g > 120 and c.r > c.b + 25 }
 fn is_pebble(c: TestColor) -> Bool { min(c.r, c.b) > 120 and (c.r - c.b).abs() < 35 }
 
 test "the first screen has slate, moss, a nest, pebbles and a wall with a door" {
+  set_time_limit(3m)
   tab = open_page()
   look(tab)
   expect is_slate(color_at(tab, 300, 50))
@@ -46,4 +63,22 @@ test "the first screen has slate, moss, a nest, pebbles and a wall with a door" 
   expect is_black(color_at(tab, 288, 95)) and is_soil(color_at(tab, 298, 95))
   expect is_pebble(color_at(tab, 75, 137))
   expect is_brick(color_at(tab, 204.8, 11)) and is_slate(color_at(tab, 201.5, 29))
+}
+
+test "a cracker falls by itself" {
+  set_time_limit(3m)
+  tab = open_page()
+  wait(1s)
+  look(tab)
+
+  // Some of the places fall on salt or in holes.
+  expect count_around(tab, 85, 47, 7, is_cracker) > 70
+}
+
+test "ants pour out of the nest" {
+  set_time_limit(3m)
+  tab = open_page()
+  wait(3s)
+  look(tab)
+  expect count_around(tab, 288, 95, 28, is_ant) >= 2
 }

@@ -34,8 +34,9 @@ pub fn crosses_to_the_right(at: Vec2, a: Vec2, b: Vec2) -> Bool {
   (a.y > at.y) != (b.y > at.y) and ((b - a).cross(at - a) > 0) == (b.y > a.y)
 }
 
-pub fn nearest_on_edge(at: Vec2, a: Vec2, b: Vec2) -> Vec2 {
-  a.mix(b, saturate((at - a).dot(b - a) / max((b - a).length_squared(), 1e-9)))
+pub fn distance_to_edge(at: Vec2, a: Vec2, b: Vec2) -> F32 {
+  along = saturate((at - a).dot(b - a) / max((b - a).length_squared(), 1e-9))
+  (a.mix(b, along) - at).length()
 }
 
 pub fn length(path: [Vec2]) -> F32 {

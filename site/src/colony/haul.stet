@@ -1,11 +1,12 @@
 // How one load's journey is going.
-import ../rules/roster { Roster }
+import ../rules/roster { Roster, Ticks }
 import ../rules/yard { Load }
 import ./motion { Motion }
 
 // `is_held`, `crew` and `leaders` are counted from the roster at each tick. Once a scout has found
 // the load, the whole colony can follow the scent to it.
 pub data Haul {
+  age: Ticks = 0,
   motion: Motion = Motion {},
   is_held: List<Bool>,
   crew: Size = 0,

@@ -1,22 +1,51 @@
 // Draws the world, from the ground up.
 import browser
-import graphics
-import shading { Camera2d, black }
+import graphics { RenderPass }
+import shading { Camera2d, black, saturate }
+import ../colony/ticks { tick_seconds }
 import ../colony/world { World }
+import ../rules/roster { LoadId }
+import ./ants
+import ./crackers { Cracker, Stencil }
 import ./ground
 import ./light { Lens }
 import ./obstacles
 
-pub fn draw(canvas: HTMLCanvasElement, world: World, camera: Camera2d) {
+const falling_seconds = 0.45
+
+// This is all that's kept on the GPU, and a new Painter makes it again as it's needed.
+pub type Painter { stencils: Map<LoadId, Stencil> = Map() }
+
+pub fn Painter.new() -> Painter { Painter {} }
+
+pub fn Painter.draw(edit self, canvas: HTMLCanvasElement, world: World, camera: Camera2d) {
+  @cut_stencils(world)
   frame = graphics.Frame.new(canvas)
   lens = Lens { pixel: camera.size.y / F32(frame.height), time: world.time() }
   frame.render_to_screen(black, (edit pass) => {
     pass.camera = camera
     ground.draw(edit pass, lens)
     obstacles.draw(edit pass, world.yard.obstacles, lens)
+    @draw_crackers(edit pass, world, lens)
     pass.fill_with_alpha(
       :multiply,
       pixel => light.through_leaves(pixel.position_2d(), lens.time).opaque(),
     )
+    ants.draw(edit pass, world, lens)
   })
+}
+
+fn Painter.cut_stencils(edit self, world: World) {
+  @stencils.retain((id, _) => world.hauls.has(id))
+  for load in world.yard.loads {
+    if not @stencils.has(load.id) { @stencils[load.id] = Stencil(load.shape) }
+  }
+}
+
+fn Painter.draw_crackers(self, edit pass: RenderPass, world: World, lens: Lens) {
+  for load in world.yard.loads {
+    fallen = saturate(F32(world.hauls[load.id].age) * tick_seconds / falling_seconds)
+    cracker = Cracker { id: load.id, pose: load.pose, height: 1 - fallen * fallen }
+    crackers.draw(edit pass, cracker, @stencils[load.id], lens)
+  }
 }
