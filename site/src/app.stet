@@ -27,7 +27,7 @@ task find_gpu {
 task play {
   run while @has_gpu == true and @screen is some(canvas)
 
-  var world = World(:garden, 3), sight = Viewport(), artist = Painter()
+  var world = World.under_way(:garden, 3), sight = Viewport(), artist = Painter()
   var last_frame = await Window.next_frame(), unspent = tick_seconds / 4.0
   loop {
     now = await Window.next_frame()

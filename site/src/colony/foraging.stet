@@ -5,6 +5,7 @@ import ../rules/yard { Load }
 import ./ant { Ant }
 import ./carrying
 import ./field { Field, Goal }
+import ./jostling
 import ./slab
 import ./ticks { ticks_in }
 import ./world { World }
@@ -13,7 +14,7 @@ import ./world { World }
 const sensing_range = 14
 
 pub fn step(edit world: World) {
-  for id in 0..world.ants.size {
+  for id, nudge in jostling.nudges(world.ants) {
     if world.ants[id].patience > 0 {
       world.ants[id].patience -= 1
     } else if world.roster.holds[id] is none {
@@ -22,7 +23,10 @@ pub fn step(edit world: World) {
       carrying.let_go(edit world, id)
     }
 
-    if world.roster.holds[id] is none and world.ants[id].errand != :indoors { walk(edit world, id) }
+    if world.roster.holds[id] is none and world.ants[id].errand != :indoors {
+      world.ants[id].at += nudge
+      walk(edit world, id)
+    }
   }
 }
 
@@ -70,6 +74,11 @@ fn walk(edit world: World, id: AntId) {
   ant.walk(wish, world.room, time)
   if ant.errand == :homing and (ant.at - slab.nest).length() < 1.5 {
     ant.begin(:indoors, world.dice.between(0.5, 3))
+  }
+
+  // An ant that has come to the end of the scent looks around for itself.
+  if ant.errand == :answering and world.food.at(ant.at) < 4 {
+    ant.begin(:scouting, world.dice.between(2, 8))
   }
 }
 

@@ -32,7 +32,8 @@ fn turning_drag(load: Load) -> F32 { load.shape.reach * load.shape.reach * 0.85 
 
 // How the load would move if nothing were in its way.
 pub fn under(tugs: [Tug], load: Load) -> Motion {
-  drag = F32(tugs.size + load.shape.quorum) / top_speed
+  // An ant that pulls harder can't walk any faster for it.
+  drag = (tugs.sum(tug => max(tug.force.length(), 1)) + F32(load.shape.quorum)) / top_speed
   var motion = Motion {}
   for tug in tugs {
     motion.add(tug.at - load.pose.center, tug.force / drag, load)

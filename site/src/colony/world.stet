@@ -1,5 +1,5 @@
 // The whole world, and the order in which things happen in a tick.
-import shading { Vec2 }
+import shading { vec2 }
 import ../bakery/shape { Pose, Shape }
 import ../rules/roster { LoadId, Roster, Ticks }
 import ../rules/yard { Yard }
@@ -49,6 +49,22 @@ pub fn World.new(scene: Scene, seed: Int) -> World {
   room = field.room_among(solids.obstacles)
   (home, food) = (field.walks_to([Goal { at: slab.nest }], room), field.walks_to([], room))
   World { scene, yard: solids, roster: Roster(population), ants, room, home, food, dice }
+}
+
+// A world that has been going for a little while, so that there's something to see at once.
+pub fn World.under_way(scene: Scene, seed: Int) -> World {
+  var world = World(scene, seed)
+  for edit ant in world.ants {
+    at = vec2(world.dice.between(0, slab.size.x), world.dice.between(0, slab.size.y))
+    if world.room.at(at) > 1 { (ant.at, ant.errand) = (at, :scouting) }
+  }
+
+  for _ in 0..scene.crackers { dropping.drop_by_chance(edit world) }
+  if scene.crackers > 0 {
+    for _ in 0..10 * ticks_a_second { world.step() }
+  }
+
+  world
 }
 
 // It starts again each hour, since an F32 couldn't count a long day in ticks.

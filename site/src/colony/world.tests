@@ -1,4 +1,3 @@
-import shading { vec2 }
 import ../bakery/recipes { Recipe }
 
 test "scouts find a cracker, call a crew and bring it home" {
@@ -7,4 +6,10 @@ test "scouts find a cracker, call a crew and bring it home" {
   while world.delivered == 0 and world.time() < 90 { world.step() }
   expect world.delivered == 1
   expect world.roster.holds.all(hold => hold is none)
+}
+
+test "a world opens with its crackers already on the move" {
+  world = World.under_way(:garden, 3)
+  expect world.hauls.size == 5
+  expect world.hauls.count((_, haul) => haul.motion.velocity.length() > 2) >= 3
 }

@@ -1,0 +1,10 @@
+import shading { vec2 }
+
+fn scout(x: F32, y: F32) -> Ant {
+  Ant { at: vec2(x, y), heading: vec2(1, 0), quirk: 0, errand: :scouting }
+}
+
+test "ants that touch are pushed apart, and others are left alone" {
+  expect nudges([scout(11, 10), scout(10.5, 40), scout(10, 10)])
+    == [vec2(0.25, 0), vec2(0, 0), vec2(-0.25, 0)]
+}
