@@ -54,6 +54,7 @@ fn is_black(c: TestColor) -> Bool { c.r + c.g + c.b < 20 }
 fn is_brick(c: TestColor) -> Bool { c.r > 110 and c.r > c.g + 35 and c.g > c.b }
 fn is_cracker(c: TestColor) -> Bool { c.r > 170 and c.g > 120 and c.r > c.b + 25 }
 fn is_glowing(c: TestColor) -> Bool { c.r > 225 and c.g > 200 and c.r > c.b + 20 }
+fn is_yellow_chalk(c: TestColor) -> Bool { c.r > c.b and c.g > c.b and c.r < c.g + 30 }
 fn is_pebble(c: TestColor) -> Bool { min(c.r, c.b) > 120 and (c.r - c.b).abs() < 35 }
 
 fn color_under(tab: BrowserTab, at: Vec2) -> TestColor { color_at(tab, F64(at.x), F64(at.y)) }
@@ -102,4 +103,16 @@ test "the first screen has crackers, ants and glowing newcomers where the world 
   expect walkers[..60].count(at => is_ant(color_under(tab, at))) > 45
   expect leaders.count(at => is_glowing(color_under(tab, at))) > leaders.size * 7 / 10
   expect arrows.count(at => is_glowing(color_under(tab, at))) > arrows.size * 7 / 10
+}
+
+test "a load that's led leaves yellow outlines where it has been" {
+  set_time_limit(3m)
+  (tab, twin) = (open_page(), twin_of_first_screen())
+  look(tab)
+
+  for _, left in twin.trails {
+    mark = left.marks.filter(mark => mark.mood == :led)[3]
+    line = left.shape.handles.map(handle => mark.pose.place(handle.at - handle.outward * 0.13))
+    expect line.count(at => is_yellow_chalk(color_under(tab, at))) > line.size / 2
+  }
 }

@@ -45,13 +45,14 @@ pub fn Shape.new(corners: [Vec2]) -> Shape {
 
 // A crevice that has no room for an ant gets no handle.
 fn handles_around(points: [Vec2]) -> List<Handle> {
-  handles = List.filled_by(points.size / points_per_grip, place => {
-    k = place * points_per_grip
-    along = outline.wrapped(points, k + 2) - outline.wrapped(points, k - 2)
-    Handle { at: points[k], outward: -along.perpendicular().normalize_or_zero() }
-  })
-
+  handles =
+    List.filled_by(points.size / points_per_grip, k => handle_at(points, k * points_per_grip))
   handles.filter(handle => not outline.encloses(points, handle.stance()))
+}
+
+pub fn handle_at(points: [Vec2], k: Int) -> Handle {
+  along = outline.wrapped(points, k + 2) - outline.wrapped(points, k - 2)
+  Handle { at: outline.wrapped(points, k), outward: -along.perpendicular().normalize_or_zero() }
 }
 
 // `facing` is the direction of the shape's own x axis.

@@ -11,9 +11,7 @@ pub fn step(edit world: World) {
     id = world.yard.loads[which].id
     tugs = pull_on(edit world, which)
     moved = move(edit world, which, tugs)
-    world.hauls[id].age += 1
-    world.hauls[id].motion = moved
-    world.hauls[id].count_crew(world.yard.loads[which], world.roster)
+    world.hauls[id].note_effort(tugs, moved)
   }
 }
 

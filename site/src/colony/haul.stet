@@ -1,24 +1,74 @@
 // How one load's journey is going.
+import shading { Vec2, mix }
 import ../rules/roster { Roster, Ticks }
 import ../rules/yard { Load }
-import ./motion { Motion }
+import ./field
+import ./motion { Motion, Tug }
+import ./ticks { ticks_a_second }
 
-// `is_held`, `crew` and `leaders` are counted from the roster at each tick. Once a scout has found
-// the load, the whole colony can follow the scent to it.
+// A crew makes progress when it gets this many millimeters nearer home than it has ever been.
+const step_of_progress = 12
+
+// Progress that comes after this long without any is a discovery.
+const long_stall = 7 * ticks_a_second
+
+pub type Mood = waiting | led | lost | arguing | discovering
+
 pub data Haul {
   age: Ticks = 0,
   motion: Motion = Motion {},
+  mood: Mood = :waiting,
+
+  // These are counted from the roster at each tick.
   is_held: List<Bool>,
   crew: Size = 0,
   leaders: Size = 0,
+
+  // Once a scout has found the load, the whole colony can follow the scent to it.
   is_found: Bool = false,
+
+  // The share of the crew's effort that has lately been spent against each other.
+  discord: F32 = 0,
+
+  // The shortest walk home that the load has had, and how long the crew has failed to better it.
+  record: F32 = field.no_way,
+  stalled: Ticks = 0,
+  elation: Ticks = 0,
 }
 
 pub fn Haul.new(load: Load) -> Haul {
   Haul { is_held: List.filled(load.shape.handles.size, false) }
 }
 
-pub fn Haul.count_crew(edit self, load: Load, roster: Roster) {
+pub fn Haul.note_effort(edit self, tugs: [Tug], moved: Motion) {
+  var net = Vec2.zero()
+  for tug in tugs { net += tug.force }
+  effort = tugs.sum(tug => tug.force.length())
+  @discord = mix(@discord, (effort - net.length()) / max(effort, 1), 0.05)
+  @motion = moved
+}
+
+// One tick passes. This is the viewer's knowledge of the crew, and doesn't steer it.
+pub fn Haul.review(edit self, load: Load, roster: Roster, walk_home: F32) {
+  @age += 1
+  @count_crew(load, roster)
+  if @crew < load.shape.quorum {
+    @mood = :waiting
+    return
+  }
+
+  @note_progress(walk_home)
+  @mood = mood_of(@elation > 0, @discord > 0.42, @leaders > 0)
+}
+
+table mood_of(is_elated: Bool, is_divided: Bool, has_leader: Bool) -> Mood {
+  true | _    | _    => :discovering
+  _    | true | _    => :arguing
+  _    | _    | true => :led
+  _    | _    | _    => :lost
+}
+
+fn Haul.count_crew(edit self, load: Load, roster: Roster) {
   @is_held.fill(false)
   (@crew, @leaders) = (0, 0)
   for entry in roster.holds {
@@ -30,4 +80,13 @@ pub fn Haul.count_crew(edit self, load: Load, roster: Roster) {
   }
 
   if @crew > 0 { @is_found = true }
+}
+
+fn Haul.note_progress(edit self, walk_home: F32) {
+  @elation = max(@elation - 1, 0)
+  @stalled += 1
+  if walk_home < @record - step_of_progress {
+    if @stalled > long_stall { @elation = 2 * ticks_a_second }
+    (@record, @stalled) = (walk_home, 0)
+  }
 }

@@ -13,6 +13,7 @@ import ./haul { Haul }
 import ./scenes { Scene }
 import ./slab
 import ./ticks { tick_seconds, ticks_a_second }
+import ./trail { Mark, Trail }
 
 pub const population = 420
 pub const usual_memory_seconds = 3
@@ -25,6 +26,7 @@ pub data World {
   roster: Roster,
   ants: List<Ant>,
   hauls: Map<LoadId, Haul> = Map(),
+  trails: Map<LoadId, Trail> = Map(),
   room: Field,
   home: Field,
   food: Field,
@@ -77,12 +79,25 @@ pub fn World.step(edit self) {
   foraging.step(edit self)
   carrying.step(edit self)
   @roster.fade_memories()
+  @keep_records()
   for which in reverse 0..@yard.loads.size {
     if (@yard.loads[which].pose.center - slab.nest).length() < 10 {
       @remove_load(which)
       @delivered += 1
     }
   }
+}
+
+// A trail outlasts its load.
+fn World.keep_records(edit self) {
+  for load in @yard.loads {
+    @hauls[load.id].review(load, @roster, @home.at(load.pose.center))
+    mark = Mark { pose: load.pose, mood: @hauls[load.id].mood, made: @tick }
+    @trails.get_or_insert(load.id, Trail { shape: load.shape }).follow(mark)
+  }
+
+  for _, edit left in @trails { left.fade(@tick) }
+  @trails.retain((_, left) => not left.marks.is_empty())
 }
 
 // Call this after changing the obstacles.

@@ -6,6 +6,7 @@ import ../colony/ticks { tick_seconds }
 import ../colony/world { World }
 import ../rules/roster { LoadId }
 import ./ants
+import ./chalk
 import ./crackers { Cracker, Stencil }
 import ./ground
 import ./light { Lens }
@@ -25,6 +26,7 @@ pub fn Painter.draw(edit self, canvas: HTMLCanvasElement, world: World, camera: 
   frame.render_to_screen(black, (edit pass) => {
     pass.camera = camera
     ground.draw(edit pass, lens)
+    for _, trail in world.trails { chalk.draw(edit pass, trail, world.tick, lens) }
     obstacles.draw(edit pass, world.yard.obstacles, lens)
     @draw_crackers(edit pass, world, lens)
     pass.fill_with_alpha(

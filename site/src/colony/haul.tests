@@ -1,0 +1,35 @@
+import shading { vec2 }
+import ../bakery/recipes { Recipe }
+import ../bakery/shape { Pose }
+import ../rules/roster { Grip }
+
+const east = vec2(1, 0)
+
+test "a crew waits, is led, gets lost, argues, and then makes a discovery" {
+  var solids = yard.Yard(), crew = Roster(20)
+  _ = solids.drop(Frozen.of(Recipe.square.bake()), Pose { center: vec2(50, 50) })
+  load = solids.loads[0]
+  var haul = Haul(load)
+  haul.review(load, crew, 200)
+  expect haul.mood == :waiting and not haul.is_found
+
+  for ant in 0..20 {
+    _ = crew.take_hold(ant, Grip { load: 0, place: ant }, east, ant % 2)
+  }
+
+  haul.review(load, crew, 200)
+  expect (haul.mood, haul.crew, haul.leaders) == (:led, 20, 10)
+
+  crew.fade_memories()
+  haul.review(load, crew, 180)
+  expect haul.mood == :lost
+
+  for _ in 0..8 * 60 {
+    haul.note_effort([Tug { at: east, force: east }, Tug { at: east, force: -east }], Motion {})
+    haul.review(load, crew, 175)
+  }
+
+  expect haul.mood == :arguing
+  haul.review(load, crew, 160)
+  expect haul.mood == :discovering
+}
