@@ -8,8 +8,9 @@ import ./ticks { tick_seconds, ticks_in }
 // In millimeters a second.
 const walking_speed = 24
 
-// An ant that's roaming has just left a load, and is getting its bearings back.
-pub type Errand = indoors | scouting | answering | roaming | homing
+// An ant that's roaming has just left a load, and is getting its bearings back. One that's
+// answering follows the scent to a load, and one that's delivering has a morsel in its jaws.
+pub type Errand = indoors | scouting | answering | roaming | homing | delivering
 
 // The ant moves on to another errand, or lets go of its grip, when its `patience` runs out.
 // `quirk` is from 0 to 1, and keeps ants from acting alike. `walked` drives the legs.

@@ -30,17 +30,16 @@ pub fn step(edit world: World) {
   }
 }
 
-// The scent leads to the free grips of the loads that have been found. A load that's still too
-// heavy for its crew calls from much farther off.
+// The scent leads to the free grips of the loads that have been found and are short of hands. One
+// that's still too heavy for its crew calls from much farther off.
 pub fn scent_of_food(world: World) -> Field {
   var goals = List<Goal>()
   for load in world.yard.loads {
     haul = world.hauls[load.id]
+    if not haul.is_found or haul.crew > haul.is_held.size * 3 / 4 { continue }
     extra: F32 = if haul.crew < load.shape.quorum * 3 / 2 { 0 } else { 150 }
     for place, is_held in haul.is_held {
-      if haul.is_found and not is_held {
-        goals.push(Goal { at: load.handle(place).stance(), extra })
-      }
+      if not is_held { goals.push(Goal { at: load.handle(place).stance(), extra }) }
     }
   }
 
@@ -51,7 +50,7 @@ fn change_errand(edit world: World, id: AntId) {
   edit ant = world.ants[id]
   edit dice = world.dice
   smells_food = world.food.at(ant.at) < field.no_way / 2
-  if ant.errand != :indoors and dice.chance(0.35) {
+  if ant.errand != :indoors and dice.chance(0.25) {
     ant.begin(:homing, 40)
   } else if ant.errand != :answering and smells_food and dice.chance(0.7) {
     ant.begin(:answering, dice.between(8, 20))
@@ -72,7 +71,7 @@ fn walk(edit world: World, id: AntId) {
   time = world.time()
   edit ant = world.ants[id]
   ant.walk(wish, world.room, time)
-  if ant.errand == :homing and (ant.at - slab.nest).length() < 1.5 {
+  if ant.errand is :homing | :delivering and (ant.at - slab.nest).length() < 1.5 {
     ant.begin(:indoors, world.dice.between(0.5, 3))
   }
 
@@ -85,7 +84,7 @@ fn walk(edit world: World, id: AntId) {
 // Where the ant's errand takes it, allowing for the crews that are in its way.
 fn wish_of(ant: Ant, world: World) -> Vec2 {
   var wish = match ant.errand {
-    :homing => ant.heading * 0.3 - world.home.uphill(ant.at)
+    :homing | :delivering => ant.heading * 0.3 - world.home.uphill(ant.at)
     :answering => ant.heading * 0.3 - world.food.uphill(ant.at)
     else => ant.heading
   }
@@ -96,14 +95,14 @@ fn wish_of(ant: Ant, world: World) -> Vec2 {
 
 fn detour_around(load: Load, ant: Ant) -> Vec2 {
   local = load.pose.local(ant.at)
-  if local.length() > load.shape.reach + 8 { return Vec2.zero() }
+  if local.length() > load.shape.reach + 11 { return Vec2.zero() }
   nearest = load.shape.handles.min_by(handle => (handle.at - local).length_squared())
     else return Vec2.zero()
 
   outward = nearest.outward.rotate(load.pose.facing)
   sideways = outward.perpendicular() * outward.cross(ant.heading).sign()
   distance = (local - nearest.at).length().copysign((local - nearest.at).dot(nearest.outward))
-  (outward * 1.6 + sideways * 0.8) * smoothstep(8, 3, distance)
+  (outward * 1.6 + sideways * 0.8) * smoothstep(11, 5, distance)
 }
 
 data Vacancy { grip: Grip, stance: Vec2 }

@@ -15,6 +15,7 @@ const long_stall = 7 * ticks_a_second
 pub type Mood = waiting | led | lost | arguing | discovering
 
 pub data Haul {
+  flavor: Int,
   age: Ticks = 0,
   motion: Motion = Motion {},
   mood: Mood = :waiting,
@@ -37,7 +38,7 @@ pub data Haul {
 }
 
 pub fn Haul.new(load: Load) -> Haul {
-  Haul { is_held: List.filled(load.shape.handles.size, false) }
+  Haul { flavor: load.id, is_held: List.filled(load.shape.handles.size, false) }
 }
 
 pub fn Haul.note_effort(edit self, tugs: [Tug], moved: Motion) {

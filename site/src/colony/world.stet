@@ -1,12 +1,13 @@
 // The whole world, and the order in which things happen in a tick.
 import shading { vec2 }
 import ../bakery/shape { Pose, Shape }
-import ../rules/roster { LoadId, Roster, Ticks }
+import ../rules/roster { AntId, LoadId, Roster, Ticks }
 import ../rules/yard { Yard }
 import ./ant { Ant }
 import ./carrying
 import ./dice { Dice }
 import ./dropping
+import ./eating { Meal }
 import ./field { Field, Goal }
 import ./foraging
 import ./haul { Haul }
@@ -27,6 +28,7 @@ pub data World {
   ants: List<Ant>,
   hauls: Map<LoadId, Haul> = Map(),
   trails: Map<LoadId, Trail> = Map(),
+  meals: List<Meal> = [],
   room: Field,
   home: Field,
   food: Field,
@@ -80,12 +82,7 @@ pub fn World.step(edit self) {
   carrying.step(edit self)
   @roster.fade_memories()
   @keep_records()
-  for which in reverse 0..@yard.loads.size {
-    if (@yard.loads[which].pose.center - slab.nest).length() < 10 {
-      @remove_load(which)
-      @delivered += 1
-    }
-  }
+  eating.step(edit self)
 }
 
 // A trail outlasts its load.
@@ -115,7 +112,14 @@ pub fn World.add_load(edit self, shape: Frozen<Shape>, pose: Pose) -> LoadId? {
 pub fn World.remove_load(edit self, which: Size) {
   id = @yard.remove_load(which).id
   _ = @hauls.swap_remove(id)
-  for k in 0..@ants.size {
-    if @roster.holds[k]?.grip.load == id { carrying.let_go(edit self, k) }
+  for carrier in @crew_of(id) { carrying.let_go(edit self, carrier) }
+}
+
+pub fn World.crew_of(self, load: LoadId) -> List<AntId> {
+  var crew = List<AntId>()
+  for id, hold in @roster.holds {
+    if hold?.grip.load == load { crew.push(id) }
   }
+
+  crew
 }

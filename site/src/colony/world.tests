@@ -6,6 +6,7 @@ test "scouts find a cracker, call a crew and bring it home" {
   while world.delivered == 0 and world.time() < 90 { world.step() }
   expect world.delivered == 1
   expect world.roster.holds.all(hold => hold is none)
+  expect world.meals.size == 1 and world.ants.count(ant => ant.errand == :delivering) >= 9
 }
 
 test "a world opens with its crackers already on the move" {

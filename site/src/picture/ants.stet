@@ -14,6 +14,7 @@ import ./light { Lens, shadow_color, shadow_slant }
 const dark_shell = srgb(0xc2491d)
 const pale_shell = srgb(0xec7f35)
 const leg_color = srgb(0xd99560)
+const morsel_color = srgb(0xf7d183)
 const leader_shell = srgb(0xfff6c4)
 const leader_glow = srgb(0xffd23e)
 
@@ -21,7 +22,15 @@ const leader_glow = srgb(0xffd23e)
 const stride = 4
 
 // `knowing` fades from 1 to 0 in the last second of a newcomer's memory.
-data Figure { at: Vec2, heading: Vec2, quirk: F32, gait: F32, way_home: Vec2, knowing: F32 }
+data Figure {
+  at: Vec2,
+  heading: Vec2,
+  quirk: F32,
+  gait: F32,
+  way_home: Vec2,
+  knowing: F32,
+  has_morsel: Bool,
+}
 
 fn figure_of(ant: Ant, hold: Hold?) -> Figure {
   Figure {
@@ -31,6 +40,7 @@ fn figure_of(ant: Ant, hold: Hold?) -> Figure {
     gait: shading.fract(ant.walked / stride) * tau,
     way_home: hold?.recall() else Vec2.zero(),
     knowing: saturate(F32(hold?.memory else 0) / ticks_a_second),
+    has_morsel: ant.errand == :delivering,
   }
 }
 
@@ -41,12 +51,6 @@ pub fn draw(edit pass: RenderPass, world: World, lens: Lens) {
   }
 
   pass.draw_quads(
-    gpu.Buffer.of(figures.filter(figure => figure.knowing > 0)),
-    :premultiplied,
-    leader => Quad.square(leader.at, 14),
-    (pixel, leader) => leader.beacon_at(pixel.position_2d(), lens),
-  )
-  pass.draw_quads(
     gpu.Buffer.of(figures),
     :premultiplied,
     figure => Quad {
@@ -55,6 +59,14 @@ pub fn draw(edit pass: RenderPass, world: World, lens: Lens) {
       down: figure.heading.perpendicular() * 2.6,
     },
     (pixel, figure) => figure.color_at(pixel.position_2d(), lens),
+  )
+
+  // The arrows go on top, or the crowd around a load would hide them.
+  pass.draw_quads(
+    gpu.Buffer.of(figures.filter(figure => figure.knowing > 0)),
+    :premultiplied,
+    leader => Quad.square(leader.at, 14),
+    (pixel, leader) => leader.beacon_at(pixel.position_2d(), lens),
   )
 }
 
@@ -76,8 +88,10 @@ fn Figure.color_at(self, at: Vec2, lens: Lens) -> Rgba {
     min(nearest_part(@local(at - shadow_slant * 0.7)).distance, part.distance + 0.1),
   )
   legs = lens.cover(@distance_to_limbs(@local(at), lens.time) - 0.06) * saturate(0.15 / lens.pixel)
+  morsel = if @has_morsel { lens.cover((@local(at) - vec2(2.5, 0)).length() - 0.9) } else { 0 }
   (shadow_color.opaque() * (shadow * 0.8))
       .mix(leg_color.mix(leader_shell, @knowing).opaque(), legs * 0.8)
+      .mix((morsel_color * light.on_slope(at - @at - @heading * 2.5)).opaque(), morsel)
       .mix(body.opaque(), lens.cover(part.distance))
     * ground.daylight_at(at)
 }
@@ -124,7 +138,7 @@ fn Figure.beacon_at(self, at: Vec2, lens: Lens) -> Rgba {
     outline.distance_to_edge(local, vec2(3, 0), tip),
     outline.distance_to_edge(local, tip + vec2(-1.7, 1.3), tip),
   )
-  halo = leader_glow.with_alpha(0) * (exp(-local.length_squared() / 7) * 0.5)
+  halo = leader_glow.with_alpha(0) * (exp(-local.length_squared() / 7) * 0.35)
   halo
       .mix((leader_glow * 0.04).opaque(), smoothstep(0.95, 0.4, arrow) * 0.85)
       .mix(leader_glow.mix(white, 0.3).opaque(), lens.cover(arrow - 0.26))

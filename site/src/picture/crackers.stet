@@ -5,7 +5,6 @@ import graphics { RenderPass, Texture }
 import shading { Quad, Rgb, Rgba, Vec2, floor, fract, noise, smoothstep, srgb, vec2 }
 import ../bakery/outline
 import ../bakery/shape { Pose, Shape }
-import ../rules/roster { LoadId }
 import ./ground
 import ./light { Lens, mottle, shadow_color, shadow_slant }
 
@@ -62,22 +61,35 @@ fn distance_to_rim(at: Vec2, points: [Vec2], last: Vec2) -> F32 {
 
 fn Stencil.distance(self, local: Vec2) -> F32 { @distances.sample(local / (2 * @half) + 0.5).r }
 
-// `height` is from 1 as it starts to fall to 0 once it has landed.
-pub data Cracker { id: LoadId, pose: Pose, height: F32 = 0 }
+// A cracker is eaten from its rim and its far ends inward, in round bites.
+fn Stencil.distance_to_leftovers(self, local: Vec2, eaten: F32) -> F32 {
+  if eaten <= 0 { return @distance(local) }
+  bite = 1.6 - ground.nearest_grain(local * 0.3).offset.length()
+  max(@distance(local), local.length() - (@half - apron) * (1 - eaten)) + bite * eaten.sqrt() * 3
+}
+
+// `height` is from 1 as it starts to fall to 0 once it has landed, and `eaten` is from 0 to 1.
+pub data Cracker { flavor: Int, pose: Pose, height: F32 = 0, eaten: F32 = 0 }
 
 pub fn draw(edit pass: RenderPass, cracker: Cracker, stencil: Stencil, lens: Lens) {
-  (pose, height) = (cracker.pose, cracker.height)
+  (pose, height, eaten) = (cracker.pose, cracker.height, cracker.eaten)
   nearness = 1 + height * 0.5
   pass.draw_quads(
-    gpu.Buffer.of([flavors[cracker.id.floor_mod(flavors.size)]]),
+    gpu.Buffer.of([flavors[cracker.flavor.floor_mod(flavors.size)]]),
     :premultiplied,
     _ => Quad.square(pose.center, stencil.half * nearness + height * 20),
     (pixel, flavor) => {
       shaded = pose.local(pixel.position_2d() - shadow_slant * (1.8 + height * 20))
-      shadow = shadow_color.opaque() * (smoothstep(1.4, -1.4, stencil.distance(shaded)) * 0.75)
+      shadow = smoothstep(1.4, -1.4, stencil.distance_to_leftovers(shaded, eaten)) * 0.75
       local = pose.local(pixel.position_2d()) / nearness
-      top = flavor.color_at(local, stencil, pose.facing, lens).opaque()
-      shadow.mix(top, lens.cover(stencil.distance(local))) * smoothstep(1, 0.7, height)
+      cover = lens.cover(stencil.distance_to_leftovers(local, eaten))
+      top = if cover > 0 {
+        flavor.color_at(local, stencil, pose.facing, lens)
+      } else {
+        shadow_color
+      }
+
+      (shadow_color.opaque() * shadow).mix(top.opaque(), cover) * smoothstep(1, 0.7, height)
     },
   )
 }

@@ -2,9 +2,11 @@
 import browser
 import graphics { RenderPass }
 import shading { Camera2d, black, saturate }
+import ../colony/eating { meal_length }
 import ../colony/ticks { tick_seconds }
 import ../colony/world { World }
 import ../rules/roster { LoadId }
+import ../rules/yard { Load }
 import ./ants
 import ./chalk
 import ./crackers { Cracker, Stencil }
@@ -38,16 +40,26 @@ pub fn Painter.draw(edit self, canvas: HTMLCanvasElement, world: World, camera: 
 }
 
 fn Painter.cut_stencils(edit self, world: World) {
-  @stencils.retain((id, _) => world.hauls.has(id))
-  for load in world.yard.loads {
-    if not @stencils.has(load.id) { @stencils[load.id] = Stencil(load.shape) }
-  }
+  @stencils.retain((id, _) => world.hauls.has(id) or world.meals.any(meal => meal.load.id == id))
+  for load in world.yard.loads { @cut_stencil(load) }
+  for meal in world.meals { @cut_stencil(meal.load) }
+}
+
+fn Painter.cut_stencil(edit self, load: Load) {
+  if not @stencils.has(load.id) { @stencils[load.id] = Stencil(load.shape) }
 }
 
 fn Painter.draw_crackers(self, edit pass: RenderPass, world: World, lens: Lens) {
+  for meal in world.meals {
+    eaten = F32(world.tick - meal.began) / meal_length
+    cracker = Cracker { flavor: meal.flavor, pose: meal.load.pose, eaten: eaten * eaten }
+    crackers.draw(edit pass, cracker, @stencils[meal.load.id], lens)
+  }
+
   for load in world.yard.loads {
-    fallen = saturate(F32(world.hauls[load.id].age) * tick_seconds / falling_seconds)
-    cracker = Cracker { id: load.id, pose: load.pose, height: 1 - fallen * fallen }
+    haul = world.hauls[load.id]
+    fallen = saturate(F32(haul.age) * tick_seconds / falling_seconds)
+    cracker = Cracker { flavor: haul.flavor, pose: load.pose, height: 1 - fallen * fallen }
     crackers.draw(edit pass, cracker, @stencils[load.id], lens)
   }
 }
