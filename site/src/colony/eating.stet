@@ -1,11 +1,21 @@
-// How a load's journey ends.
+// How a load's journey ends. It's eaten at the nest, or else its crew gives up and breaks it, so
+// that no door stays jammed for good.
+import ../bakery/halves { halves }
+import ../bakery/outline
+import ../bakery/shape { Pose, Shape }
 import ../rules/roster { Ticks }
 import ../rules/yard { Load }
+import ./haul { Haul }
 import ./slab
 import ./ticks { ticks_a_second }
 import ./world { World }
 
 pub const meal_length = 2 * ticks_a_second
+
+// A crew gives up after this long without progress. If the load has less than this many square
+// millimeters, they eat it on the spot.
+const patience = 70 * ticks_a_second
+const smallest_to_break = 270
 
 // A cracker that has left the yard, and is being nibbled away where it lies.
 pub data Meal { load: Load, flavor: Int, began: Ticks }
@@ -14,10 +24,13 @@ pub fn step(edit world: World) {
   now = world.tick
   world.meals.retain(meal => now - meal.began < meal_length)
   for which in reverse 0..world.yard.loads.size {
-    if is_home(world.yard.loads[which])
-        and world.hauls[world.yard.loads[which].id].mood != :waiting {
+    haul = world.hauls[world.yard.loads[which].id]
+    if haul.mood == :waiting { continue }
+    if is_home(world.yard.loads[which]) {
       nibble_away(edit world, which)
       world.delivered += 1
+    } else if haul.stalled > patience and not gnaw_in_two(edit world, which) {
+      nibble_away(edit world, which)
     }
   }
 }
@@ -34,4 +47,24 @@ fn nibble_away(edit world: World, which: Size) {
   world.meals.push(Meal { load, flavor: world.hauls[load.id].flavor, began: world.tick })
   world.remove_load(which)
   for id in crew { world.ants[id].begin(:delivering, 60) }
+}
+
+// The halves stay just where they lay, so breaking a load never gets any of it past a wall.
+fn gnaw_in_two(edit world: World, which: Size) -> Bool {
+  load = copy world.yard.loads[which]
+  if load.shape.area < smallest_to_break { return false }
+  (one, other) = halves(load.shape.points) else return false
+  pieces = [one, other].map(half => {
+    (Frozen.of(Shape(half)), Pose { ..load.pose, center: load.pose.place(outline.centroid(half)) })
+  })
+
+  if not pieces.all(((piece, pose)) => world.yard.can_drop(piece, pose)) { return false }
+  (flavor, age) = (world.hauls[load.id].flavor, world.hauls[load.id].age)
+  world.remove_load(which)
+  for (piece, pose) in pieces {
+    id = world.add_load(piece, pose) else panic("the yard said that it had room")
+    world.hauls[id] = Haul { ..world.hauls[id], flavor, age }
+  }
+
+  true
 }

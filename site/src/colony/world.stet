@@ -101,6 +101,9 @@ fn World.keep_records(edit self) {
 pub fn World.survey(edit self) {
   @room = field.room_among(@yard.obstacles)
   @home = field.walks_to([Goal { at: slab.nest }], @room)
+
+  // A record that was set on the old map would be unfair on the new one.
+  for load in @yard.loads { @hauls[load.id].record = @home.at(load.pose.center) }
 }
 
 pub fn World.add_load(edit self, shape: Frozen<Shape>, pose: Pose) -> LoadId? {

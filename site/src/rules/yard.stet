@@ -76,16 +76,21 @@ pub fn Yard.carry(edit self, which: Size, pose: Pose, roster: Roster) -> Bool {
   true
 }
 
-// It's refused if the load would touch an obstacle or cover one.
+// A new load may neither touch an obstacle nor cover one.
+pub fn Yard.can_drop(self, shape: Frozen<Shape>, pose: Pose) -> Bool {
+  rim = rim_at(shape, pose)
+  if not @has_room_for(rim) { return false }
+  load = Load { id: @next_id, shape, pose, rim }
+  not @obstacles.any(obstacle => is_under(obstacle, load))
+}
+
 pub fn Yard.drop(edit self, shape: Frozen<Shape>, pose: Pose) -> LoadId? {
+  claim (result is none) == not old @can_drop(shape, pose)
   claim if result is none { identical(self, old self) }
   claim identical(@loads[..old @loads.size], old @loads[..])
 
-  rim = rim_at(shape, pose)
-  if not @has_room_for(rim) { return none }
-  load = Load { id: @next_id, shape, pose, rim }
-  if @obstacles.any(obstacle => is_under(obstacle, load)) { return none }
-  @loads.push(load)
+  if not @can_drop(shape, pose) { return none }
+  @loads.push(Load { id: @next_id, shape, pose, rim: rim_at(shape, pose) })
   @next_id += 1
   @next_id - 1
 }
