@@ -37,12 +37,13 @@ pub fn drop_by_chance(edit world: World) {
   if world.yard.loads.size >= world.scene.crackers { return }
   center = vec2(world.dice.between(25, 100), world.dice.between(25, 165))
   aim = Pose { center, facing: world.dice.heading() }
-  cracker = if world.scene == :piano {
-    Recipe.tee.bake()
-  } else {
-    Recipe.all[world.next_recipe % Recipe.all.size].bake(scale: world.dice.between(0.8, 1.1))
-  }
-
-  world.next_recipe += 3
+  cracker = if world.scene == :piano { Recipe.tee.bake() } else { next_from_the_box(edit world) }
   _ = drop_near(edit world, cracker, aim)
+}
+
+// Every recipe has its turn before any comes again.
+pub fn next_from_the_box(edit world: World) -> Shape {
+  recipe = Recipe.all[world.next_recipe]
+  world.next_recipe = (world.next_recipe + 3) % Recipe.all.size
+  recipe.bake(scale: world.dice.between(0.8, 1.1))
 }

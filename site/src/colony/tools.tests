@@ -1,0 +1,54 @@
+import shading { vec2 }
+
+const top_to_bottom = [vec2(150, -20), vec2(150, 210)]
+
+fn tap(tool: Tool, x: F32, y: F32) -> Stroke { Stroke { tool, path: [vec2(x, y)] } }
+
+test "a wall cuts off the way home, and a door opens it again" {
+  var world = World(:bare, 1)
+  expect apply(edit world, tap(:door, 150, 50)) fails Refusal.no_wall
+  apply(edit world, Stroke { tool: :wall, path: top_to_bottom })
+  expect world.home.bearing(vec2(100, 50)) is none
+  expect apply(edit world, tap(:door, 100, 50)) fails Refusal.no_wall
+
+  apply(edit world, tap(:door, 155, 50))
+  expect world.home.bearing(vec2(100, 50)) is some(way) and way.x > 0.95
+  expect world.room.at(vec2(150, 60)) > 0 and world.room.at(vec2(150, 64)) < 0
+}
+
+test "a drawn cracker lands where it was drawn, and a wall stops on each side of it" {
+  var world = World(:bare, 1)
+  apply(edit world, Stroke {
+    tool: :cracker,
+    path: [vec2(135, 80), vec2(165, 80), vec2(150, 110), vec2(135, 80)],
+  })
+
+  expect world.yard.loads[0].covers(vec2(150, 90)) and world.yard.loads[0].covers(vec2(165, 80))
+
+  apply(edit world, Stroke { tool: :wall, path: top_to_bottom })
+  expect world.yard.obstacles.size == 2 and world.room.at(vec2(150, 90)) > 5
+  expect apply(edit world, tap(:pebble, 150, 90)) fails Refusal.no_room
+}
+
+test "nothing can be built on the nest" {
+  var world = World(:bare, 1)
+  expect apply(edit world, tap(each(Tool.wall, :pebble), 280, 95)) fails Refusal.no_room
+}
+
+test "the eraser takes whole pebbles and crackers, and only what it rubs of a wall" {
+  var world = World(:bare, 1)
+  for stroke in [tap(:pebble, 50, 50), tap(:pebble, 50, 150), tap(:cracker, 100, 50)] {
+    apply(edit world, stroke)
+  }
+
+  apply(edit world, Stroke { tool: :wall, path: top_to_bottom })
+  apply(edit world, Stroke { tool: :erase, path: [vec2(0, 50), vec2(200, 50)] })
+  expect world.yard.loads.is_empty()
+  expect world.yard.obstacles.map(obstacle => obstacle.material) == [:pebble, :wall, :wall]
+}
+
+test "a seventeenth cracker is refused" {
+  var world = World(:bare, 1)
+  for k in 0..16 { apply(edit world, tap(:cracker, F32(30 + k * 14), 95)) }
+  expect apply(edit world, tap(:cracker, 30, 20)) fails Refusal.too_many_crackers
+}
