@@ -1,58 +1,13 @@
-// The page: it steps the world 60 times a second, and draws it on each frame.
-import browser
-import gpu
-import graphics
-import shading { vec2 }
-import ./colony/ticks { tick_seconds }
-import ./colony/world { World }
-import ./picture/painter { Painter }
-import ./viewport { Viewport }
-
-var screen: HTMLCanvasElement? = none
-var has_gpu: Bool? = none
-
-// A browser may take its GPU away, as after a long sleep, and then have none for a while.
-task find_gpu {
-  loop {
-    @has_gpu = await gpu.start()
-    if @has_gpu == true {
-      await gpu.lost()
-      @has_gpu = none
-    }
-
-    await sleep(2s)
-  }
-}
-
-task play {
-  run while @has_gpu == true and @screen is some(canvas)
-
-  var world = World.under_way(:garden, 3), sight = Viewport(), artist = Painter()
-  var last_frame = await Window.next_frame(), unspent = tick_seconds / 4.0
-  loop {
-    now = await Window.next_frame()
-
-    // A hidden tab gets no frames, so the gap is limited.
-    unspent = min(unspent + (now - last_frame) / 1000.0, 4.25 * tick_seconds)
-    last_frame = now
-    while unspent >= tick_seconds {
-      world.step()
-      unspent -= tick_seconds
-    }
-
-    graphics.resize_to_display(canvas)
-    sight.resize(vec2(F32(canvas.client_width), F32(canvas.client_height)))
-    artist.draw(canvas, world, sight.camera())
-  }
-}
+// The page: a title, the slab, and the controls below it.
+import widgets/toasts
+import ./page/stage { Stage }
+import ./page/toolbar { Toolbar }
 
 view Page() {
-  <main>
-    <canvas
-      role="img"
-      aria-label="A slab of slate with pebbles, a wall and an ants' nest."
-      on.mount={@screen = element}
-    ></canvas>
-    if @has_gpu == false { <p>"This page needs WebGPU."</p> }
+  <main class="dark">
+    <header><h1>"Many Legs, One Lunch"</h1></header>
+    <Stage/>
+    <footer><Toolbar/></footer>
+    <toasts.ToastList/>
   </main>
 }

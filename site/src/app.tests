@@ -1,63 +1,13 @@
 // These open the page on a GPU and look at its picture. Places are in millimeters on the slab.
 import shading { Vec2 }
-import test_tabs { BrowserTab, TestColor, css, open_blank_tab, wait }
+import test_tabs { css, open_tab, wait }
+import ./colony/world { World }
+import ./looking {
+  begin_stroke, color_at, color_under, count_around, is_ant, is_black, is_brick, is_cracker,
+  is_glowing, is_moss, is_pebble, is_slate, is_soil, is_yellow_chalk, look, open_page, use_tool,
+}
 
 with test_tabs
-
-// The test's GPU is slow, so it only draws when the test looks.
-fn open_page() -> BrowserTab {
-  tab = open_blank_tab()
-  tab.add_gpu()
-  tab.resize(1100, 760)
-  tab.set_gpu_drawing(false)
-  tab.visit("/")
-  tab
-}
-
-fn look(tab: BrowserTab) {
-  tab.set_gpu_drawing(true)
-  wait(35ms)
-  tab.set_gpu_drawing(false)
-}
-
-// Until the view is moved, the slab is centered, with at least 8 mm of moss around it.
-fn pixel_of(tab: BrowserTab, x: F64, y: F64) -> (F64, F64) {
-  box = tab.bounding_box(css("canvas"))
-  scale = min(box.width / 336, box.height / 206)
-  (box.width / 2 + (x - 160) * scale, box.height / 2 + (y - 95) * scale)
-}
-
-fn color_at(tab: BrowserTab, x: F64, y: F64) -> TestColor {
-  (column, row) = pixel_of(tab, x, y)
-  tab.color_at(css("canvas"), column, row)
-}
-
-// How many of 90 places around a circle have a color of some kind.
-fn count_around(
-  tab: BrowserTab,
-  x: F64,
-  y: F64,
-  radius: F64,
-  is_wanted: fn(TestColor) -> Bool,
-) -> Int {
-  angles = List.filled_by(90, k => F64(k * 4).to_radians())
-  angles.count(
-    angle => is_wanted(color_at(tab, x + angle.cos() * radius, y + angle.sin() * radius))
-  )
-}
-
-fn is_ant(c: TestColor) -> Bool { c.r > 110 and c.r > c.g + 30 and c.g < 185 }
-fn is_slate(c: TestColor) -> Bool { c.b > c.r + 15 and 50 < c.b < 115 }
-fn is_moss(c: TestColor) -> Bool { c.g > c.r and c.g > c.b + 10 }
-fn is_soil(c: TestColor) -> Bool { c.r > c.g > c.b }
-fn is_black(c: TestColor) -> Bool { c.r + c.g + c.b < 20 }
-fn is_brick(c: TestColor) -> Bool { c.r > 110 and c.r > c.g + 35 and c.g > c.b }
-fn is_cracker(c: TestColor) -> Bool { c.r > 170 and c.g > 120 and c.r > c.b + 25 }
-fn is_glowing(c: TestColor) -> Bool { c.r > 225 and c.g > 200 and c.r > c.b + 20 }
-fn is_yellow_chalk(c: TestColor) -> Bool { c.r > c.b and c.g > c.b and c.r < c.g + 30 }
-fn is_pebble(c: TestColor) -> Bool { min(c.r, c.b) > 120 and (c.r - c.b).abs() < 35 }
-
-fn color_under(tab: BrowserTab, at: Vec2) -> TestColor { color_at(tab, F64(at.x), F64(at.y)) }
 
 // The page's world is made from a fixed seed, so a twin of it says where everything should be.
 fn twin_of_first_screen() -> World {
@@ -115,4 +65,41 @@ test "a load that's led leaves yellow outlines where it has been" {
     line = left.shape.handles.map(handle => mark.pose.place(handle.at - handle.outward * 0.13))
     expect line.count(at => is_yellow_chalk(color_under(tab, at))) > line.size / 2
   }
+}
+
+test "a stroke shows as dough while it's drawn, and falls as a whole cracker" {
+  set_time_limit(3m)
+  tab = open_page()
+  wait(50ms)
+  begin_stroke(tab, [(10, 80), (40, 80), (40, 110), (10, 110), (10, 85)])
+  look(tab)
+  expect is_cracker(color_at(tab, 40, 95)) and count_around(tab, 25, 95, 9, is_cracker) < 10
+
+  tab.pointer_up()
+  wait(600ms)
+  look(tab)
+  expect count_around(tab, 25, 95, 9, is_cracker) > 65
+}
+
+test "walls, doors and pebbles appear where they're put, and can be rubbed out" {
+  set_time_limit(3m)
+  tab = open_page()
+  wait(50ms)
+  use_tool(tab, "Wall", [(20, 50), (20, 150)])
+  expect tab.is_visible("Drag to lay a wall.")
+  use_tool(tab, "Door", [(22, 100)])
+  use_tool(tab, "Pebble", [(300, 50)])
+  use_tool(tab, "Erase", [(75, 137)])
+  look(tab)
+  expect is_brick(color_at(tab, 20, 60.5)) and is_brick(color_at(tab, 20, 131.5))
+  expect count_around(tab, 20, 100, 2, is_slate) > 45
+  expect count_around(tab, 300, 50, 3, is_pebble) > 45
+  expect count_around(tab, 75, 137, 4, is_slate) > 45
+
+  use_tool(tab, "Pebble", [(288, 95)])
+  expect tab.is_visible("There's no room for that there.")
+}
+
+test "a browser with no GPU is told so" {
+  expect open_tab("/").is_visible("This page needs a browser with WebGPU.")
 }

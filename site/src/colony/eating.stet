@@ -5,7 +5,6 @@ import ../bakery/outline
 import ../bakery/shape { Pose, Shape }
 import ../rules/roster { Ticks }
 import ../rules/yard { Load }
-import ./haul { Haul }
 import ./slab
 import ./ticks { ticks_a_second }
 import ./world { World }
@@ -63,7 +62,8 @@ fn gnaw_in_two(edit world: World, which: Size) -> Bool {
   world.remove_load(which)
   for (piece, pose) in pieces {
     id = world.add_load(piece, pose) else panic("the yard said that it had room")
-    world.hauls[id] = Haul { ..world.hauls[id], flavor, age }
+    edit haul = world.hauls[id]
+    (haul.flavor, haul.age) = (flavor, age)
   }
 
   true

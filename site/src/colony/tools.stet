@@ -23,6 +23,11 @@ pub type Refusal = no_room | too_many_crackers | no_wall
 
 pub data Stroke { tool: Tool, path: List<Vec2> } where path.size > 0
 
+// The smallest movements are left out, so that a shaky hand still lays a smooth wall.
+pub fn Stroke.extend_to(edit self, at: Vec2) {
+  if (at - @path[@path.size - 1]).length() > 1.5 { @path.push(at) }
+}
+
 fn Stroke.is_tap(self) -> Bool { outline.length(@path) < 3 }
 
 fn Stroke.span(self) -> Vec2 { @path[@path.size - 1] - @path[0] }

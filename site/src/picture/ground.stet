@@ -17,7 +17,10 @@ const pale_soil = srgb(0xd9b07c)
 pub fn draw(edit pass: RenderPass, lens: Lens) {
   pass.fill(pixel => {
     at = pixel.position_2d()
-    with_nest(with_moss(slate_at(at), at), at, lens)
+
+    // The neighboring slabs are dimmed, since nothing happens on them.
+    focus = 0.25 + 0.75 * smoothstep(-20, -2, slab.distance_to_edge(at))
+    with_nest(with_moss(slate_at(at), at), at, lens) * focus
   })
 }
 

@@ -4,6 +4,7 @@ import graphics { RenderPass }
 import shading { Camera2d, black, saturate }
 import ../colony/eating { meal_length }
 import ../colony/ticks { tick_seconds }
+import ../colony/tools { Stroke }
 import ../colony/world { World }
 import ../rules/roster { LoadId }
 import ../rules/yard { Load }
@@ -13,6 +14,7 @@ import ./crackers { Cracker, Stencil }
 import ./ground
 import ./light { Lens }
 import ./obstacles
+import ./sketch
 
 const falling_seconds = 0.45
 
@@ -21,7 +23,13 @@ pub type Painter { stencils: Map<LoadId, Stencil> = Map() }
 
 pub fn Painter.new() -> Painter { Painter {} }
 
-pub fn Painter.draw(edit self, canvas: HTMLCanvasElement, world: World, camera: Camera2d) {
+pub fn Painter.draw(
+  edit self,
+  canvas: HTMLCanvasElement,
+  world: World,
+  camera: Camera2d,
+  stroke: Stroke?,
+) {
   @cut_stencils(world)
   frame = graphics.Frame.new(canvas)
   lens = Lens { pixel: camera.size.y / F32(frame.height), time: world.time() }
@@ -36,6 +44,7 @@ pub fn Painter.draw(edit self, canvas: HTMLCanvasElement, world: World, camera: 
       pixel => light.through_leaves(pixel.position_2d(), lens.time).opaque(),
     )
     ants.draw(edit pass, world, lens)
+    if stroke is some(drawn) { sketch.draw(edit pass, drawn, lens) }
   })
 }
 

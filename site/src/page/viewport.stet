@@ -1,6 +1,6 @@
 // Which part of the slab the window shows.
 import shading { Camera2d, Vec2, vec2 }
-import ./colony/slab
+import ../colony/slab
 
 // This much moss shows around the slab when it's all in view.
 const border = vec2(16, 16)

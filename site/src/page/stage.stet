@@ -1,0 +1,54 @@
+// The canvas, and the loop that moves the world on and draws it at each frame.
+import browser
+import gpu
+import graphics
+import shading { vec2 }
+import ../picture/painter { Painter }
+import ./hand
+import ./session
+
+var screen: HTMLCanvasElement? = none
+var has_gpu: Bool? = none
+
+// A browser may take its GPU away, as after a long sleep, and then have none for a while.
+task find_gpu {
+  loop {
+    @has_gpu = await gpu.start()
+    if @has_gpu == true {
+      await gpu.lost()
+      @has_gpu = none
+    }
+
+    await sleep(2s)
+  }
+}
+
+task play {
+  run while @has_gpu == true and @screen is some(canvas)
+
+  var artist = Painter(), last_frame = await Window.next_frame()
+  loop {
+    now = await Window.next_frame()
+    session.advance((now - last_frame) / 1000)
+    last_frame = now
+
+    graphics.resize_to_display(canvas)
+    hand.fit_to(vec2(F32(canvas.client_width), F32(canvas.client_height)))
+    artist.draw(canvas, session.current, hand.sight.camera(), hand.stroke)
+  }
+}
+
+pub view Stage() {
+  <div class="stage">
+    <canvas
+      role="img"
+      aria-label="Ants carry crackers between pebbles and walls, to their nest on a slab of slate."
+      on.mount={@screen = element}
+      on.pointerdown={hand.press(event)}
+      on.pointermove={hand.move(event)}
+      on.pointerup={hand.lift()}
+      on.pointercancel={hand.cancel()}
+    ></canvas>
+    if @has_gpu == false { <p role="alert">"This page needs a browser with WebGPU."</p> }
+  </div>
+}

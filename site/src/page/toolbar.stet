@@ -1,0 +1,40 @@
+// The row of tools, and a line on how to use the one that's in hand.
+import icons { Icon }
+import ../colony/tools { Tool }
+import ./hand
+
+pub table label_of(tool: Tool) -> Str {
+  :cracker => "Cracker"
+  :wall    => "Wall"
+  :door    => "Door"
+  :pebble  => "Pebble"
+  :erase   => "Erase"
+}
+
+table icon_of(tool: Tool) -> icons.Drawing {
+  :cracker => icons.cookie
+  :wall    => icons.brick_wall
+  :door    => icons.door_open
+  :pebble  => icons.egg
+  :erase   => icons.eraser
+}
+
+table hint_for(tool: Tool) -> Str {
+  :cracker => "Draw a cracker of any shape, or tap for one from the box."
+  :wall    => "Drag to lay a wall."
+  :door    => "Tap a wall for a narrow door, or drag along it to choose the width."
+  :pebble  => "Tap to set a pebble down, or drag to choose its size."
+  :erase   => "Rub out walls, pebbles and crackers."
+}
+
+pub view Toolbar() {
+  <div class="segmented tools" role="group" aria-label="Tools">
+    for tool in Tool.all {
+      <button aria-pressed={tool == hand.tool} on.click={hand.pick_up(tool)}>
+        <Icon name={icon_of(tool)}/>
+        {label_of(tool)}
+      </button>
+    }
+  </div>
+  <p class="hint">{hint_for(hand.tool)}</p>
+}
