@@ -14,7 +14,38 @@ h1 { margin: 0; font-size: 1.35rem; font-style: italic; font-weight: 500; color:
 canvas { position: absolute; inset: 0; width: 100%; height: 100%; touch-action: none; cursor: crosshair; }
 
 .tools { flex: none; }
-.tools [aria-pressed="true"] { background: #f7d183; color: #2a1c05; }
+footer [aria-pressed="true"] { background: #f7d183; color: #2a1c05; }
 .hint { flex: 1; color: #e8dfc8; }
 
 .toasts { --toasts-inset: auto 1rem 4.5rem auto; }
+
+.scenes { flex: none; }
+.story { flex: 1; }
+.tally, .legend { display: flex; gap: 0 1rem; margin: 0; padding: 0; list-style: none; white-space: nowrap; }
+.tally b { display: inline-block; min-width: 2ch; text-align: right; color: #f7d183; font-variant-numeric: tabular-nums; }
+.tally li:first-child b { min-width: 3ch; }
+
+.memory { display: flex; align-items: center; gap: 0.5rem; margin: 0; white-space: nowrap; }
+.memory input { width: 7rem; }
+.memory output { width: 5ch; font-variant-numeric: tabular-nums; }
+
+.legend { position: absolute; bottom: 0.2rem; padding: 0.1rem 0.8rem; border-radius: 1rem; background: #11170fd0; font-size: 0.8rem; pointer-events: none; }
+.mood::before { content: ""; display: inline-block; width: 0.75em; height: 0.75em; margin-right: 0.4em; border: 2px solid; border-radius: 50%; }
+
+/* These are the colors in picture/chalk.stet. */
+.waiting { color: #dde4ee; }
+.led { color: #ffd766; }
+.lost { color: #62b4ff; }
+.arguing { color: #ff5f93; }
+.discovering { color: #6dffb4; }
+
+@media (max-width: 980px) {
+  main > header, main > footer { flex-wrap: wrap; justify-content: center; padding-inline: 0.5rem; }
+  .story, .hint { flex-basis: 100%; order: 1; text-align: center; font-size: 0.8rem; }
+}
+
+@media (max-width: 480px) {
+  h1 { font-size: 1.1rem; }
+  .tools svg { display: none; }
+  .legend { gap: 0.5rem; font-size: 0.68rem; }
+}

@@ -1,13 +1,17 @@
 // The page: a title, the slab, and the controls below it.
 import widgets/toasts
+import widgets/tooltips
+import ./page/dials { Dials }
+import ./page/masthead { Masthead }
 import ./page/stage { Stage }
 import ./page/toolbar { Toolbar }
 
 view Page() {
   <main class="dark">
-    <header><h1>"Many Legs, One Lunch"</h1></header>
+    <Masthead/>
     <Stage/>
-    <footer><Toolbar/></footer>
+    <footer><Toolbar/><Dials/></footer>
     <toasts.ToastList/>
+    <tooltips.Tooltips/>
   </main>
 }

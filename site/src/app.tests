@@ -1,6 +1,6 @@
 // These open the page on a GPU and look at its picture. Places are in millimeters on the slab.
 import shading { Vec2 }
-import test_tabs { css, open_tab, wait }
+import test_tabs { becomes_true, css, open_tab, wait }
 import ./colony/world { World }
 import ./looking {
   begin_stroke, color_at, color_under, count_around, is_ant, is_black, is_brick, is_cracker,
@@ -20,7 +20,9 @@ test "the first screen has slate, moss, a nest, pebbles and a wall with a door" 
   set_time_limit(3m)
   tab = open_page()
   look(tab)
-  expect count_around(tab, 30, 95, 15, is_slate) > 60
+
+  // No load has had time to reach this side of the wall, so there's no chalk here.
+  expect count_around(tab, 235, 160, 15, is_slate) > 60
   expect is_moss(color_at(tab, 160, -6))
   expect is_black(color_at(tab, 288, 95)) and count_around(tab, 288, 95, 10, is_soil) > 80
   expect is_pebble(color_at(tab, 75, 137))
@@ -85,15 +87,17 @@ test "walls, doors and pebbles appear where they're put, and can be rubbed out" 
   set_time_limit(3m)
   tab = open_page()
   wait(50ms)
-  use_tool(tab, "Wall", [(20, 50), (20, 150)])
+  use_tool(tab, "Wall", [(252, 40), (252, 140)])
   expect tab.is_visible("Drag to lay a wall.")
-  use_tool(tab, "Door", [(22, 100)])
+  use_tool(tab, "Door", [(254, 85)])
   use_tool(tab, "Pebble", [(300, 50)])
   use_tool(tab, "Erase", [(75, 137)])
   look(tab)
-  expect is_brick(color_at(tab, 20, 60.5)) and is_brick(color_at(tab, 20, 131.5))
-  expect count_around(tab, 20, 100, 2, is_slate) > 45
-  expect count_around(tab, 300, 50, 3, is_pebble) > 45
+  expect is_brick(color_at(tab, 252, 60.5)) and is_brick(color_at(tab, 252, 131.5))
+  expect count_around(tab, 252, 85, 2, is_slate) > 45
+
+  // A pebble is told by its sunlit side, which is up and to the left.
+  expect count_around(tab, 298.5, 48, 2, is_pebble) > 45
   expect count_around(tab, 75, 137, 4, is_slate) > 45
 
   use_tool(tab, "Pebble", [(288, 95)])
@@ -102,4 +106,46 @@ test "walls, doors and pebbles appear where they're put, and can be rubbed out" 
 
 test "a browser with no GPU is told so" {
   expect open_tab("/").is_visible("This page needs a browser with WebGPU.")
+}
+
+test "the tally is the world's, and stands still while the world is paused" {
+  set_time_limit(3m)
+  tab = open_page()
+  tab.click("Pause")
+  wait(3s)
+  tally = World.under_way(:garden, 3).tally()
+  shown = tab.texts(css(".tally li"))
+  expect shown == ["{tally.carrying} carrying", "{tally.leading} leading", "0 brought home"]
+  expect tab.texts(css(".legend li"))
+    == ["led by a newcomer", "going by feel", "arguing", "found a way"]
+
+  // With no memory, the last of the leaders forgets within three of the world's seconds.
+  tab.type("Memory", "0")
+  expect tab.texts(css("output")) == ["0.0 s"] and tally.leading > 0
+  tab.click("Play")
+  tab.click("Fast forward")
+  wait(800ms)
+  expect tab.texts(css(".tally li"))[1] == "0 leading"
+}
+
+test "on a bare slab, a cracker from the box is carried home and eaten" {
+  set_time_limit(3m)
+  tab = open_page()
+  tab.click("Pebble garden")
+  tab.click("Bare slab")
+  expect tab.is_visible("Nothing falls here. It's all yours to draw.")
+  wait(50ms)
+  use_tool(tab, "Cracker", [(250, 95)])
+  tab.click("Fast forward")
+  expect becomes_true(8s, () => tab.texts(css(".tally li"))[2] == "1 brought home")
+
+  tab.click("Pause")
+  look(tab)
+  expect count_around(tab, 75, 137, 4, is_slate) > 45
+  expect count_around(tab, 273, 95, 5, is_cracker) > 55
+
+  tab.click("Play")
+  wait(1s)
+  look(tab)
+  expect count_around(tab, 273, 95, 5, is_cracker) < 30
 }

@@ -58,12 +58,12 @@ fn gnaw_in_two(edit world: World, which: Size) -> Bool {
   })
 
   if not pieces.all(((piece, pose)) => world.yard.can_drop(piece, pose)) { return false }
-  (flavor, age) = (world.hauls[load.id].flavor, world.hauls[load.id].age)
+  flavor = world.hauls[load.id].flavor
   world.remove_load(which)
   for (piece, pose) in pieces {
     id = world.add_load(piece, pose) else panic("the yard said that it had room")
     edit haul = world.hauls[id]
-    (haul.flavor, haul.age) = (flavor, age)
+    (haul.flavor, haul.falling) = (flavor, 0)
   }
 
   true

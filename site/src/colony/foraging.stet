@@ -111,6 +111,7 @@ fn nearest_vacancy(world: World, from: Vec2) -> Vacancy? {
   var nearest: Vacancy? = none, least: F32 = sensing_range
   for load in world.yard.loads {
     if (load.pose.center - from).length() > load.shape.reach + sensing_range { continue }
+    if world.hauls[load.id].falling > 0 { continue }
     for place, is_held in world.hauls[load.id].is_held {
       if is_held { continue }
       stance = load.handle(place).stance()

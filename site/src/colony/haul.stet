@@ -6,6 +6,8 @@ import ./field
 import ./motion { Motion, Tug }
 import ./ticks { ticks_a_second }
 
+pub const fall_length = ticks_a_second * 2 / 5
+
 // A crew makes progress when it gets this many millimeters nearer home than it has ever been.
 const step_of_progress = 12
 
@@ -16,7 +18,7 @@ pub type Mood = waiting | led | lost | arguing | discovering
 
 pub data Haul {
   flavor: Int,
-  age: Ticks = 0,
+  falling: Ticks = fall_length,
   motion: Motion = Motion {},
   mood: Mood = :waiting,
 
@@ -51,7 +53,7 @@ pub fn Haul.note_effort(edit self, tugs: [Tug], moved: Motion) {
 
 // One tick passes. This is the viewer's knowledge of the crew, and doesn't steer it.
 pub fn Haul.review(edit self, load: Load, roster: Roster, walk_home: F32) {
-  @age += 1
+  @falling = max(@falling - 1, 0)
   @count_crew(load, roster)
   if @crew < load.shape.quorum {
     @mood = :waiting

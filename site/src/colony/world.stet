@@ -56,8 +56,13 @@ pub fn World.new(scene: Scene, seed: Int) -> World {
 }
 
 // A world that has been going for a little while, so that there's something to see at once.
-pub fn World.under_way(scene: Scene, seed: Int) -> World {
+pub fn World.under_way(
+  scene: Scene,
+  seed: Int,
+  memory_seconds: F32 = usual_memory_seconds,
+) -> World {
   var world = World(scene, seed)
+  world.memory_seconds = memory_seconds
   for edit ant in world.ants {
     at = vec2(world.dice.between(0, slab.size.x), world.dice.between(0, slab.size.y))
     if world.room.at(at) > 1 { (ant.at, ant.errand) = (at, :scouting) }
@@ -125,4 +130,14 @@ pub fn World.crew_of(self, load: LoadId) -> List<AntId> {
   }
 
   crew
+}
+
+pub data Tally { carrying: Int, leading: Int, delivered: Int }
+
+pub fn World.tally(self) -> Tally {
+  Tally {
+    carrying: @roster.holds.count(hold => hold is not none),
+    leading: @roster.holds.count(hold => hold?.recall() is not none),
+    delivered: @delivered,
+  }
 }

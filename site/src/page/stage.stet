@@ -5,6 +5,7 @@ import graphics
 import shading { vec2 }
 import ../picture/painter { Painter }
 import ./hand
+import ./legend { Legend }
 import ./session
 
 var screen: HTMLCanvasElement? = none
@@ -25,6 +26,7 @@ task find_gpu {
 
 task play {
   run while @has_gpu == true and @screen is some(canvas)
+  restart on session.seed
 
   var artist = Painter(), last_frame = await Window.next_frame()
   loop {
@@ -49,6 +51,7 @@ pub view Stage() {
       on.pointerup={hand.lift()}
       on.pointercancel={hand.cancel()}
     ></canvas>
+    <Legend/>
     if @has_gpu == false { <p role="alert">"This page needs a browser with WebGPU."</p> }
   </div>
 }

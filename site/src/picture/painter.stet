@@ -3,7 +3,7 @@ import browser
 import graphics { RenderPass }
 import shading { Camera2d, black, saturate }
 import ../colony/eating { meal_length }
-import ../colony/ticks { tick_seconds }
+import ../colony/haul { fall_length }
 import ../colony/tools { Stroke }
 import ../colony/world { World }
 import ../rules/roster { LoadId }
@@ -15,8 +15,6 @@ import ./ground
 import ./light { Lens }
 import ./obstacles
 import ./sketch
-
-const falling_seconds = 0.45
 
 // This is all that's kept on the GPU, and a new Painter makes it again as it's needed.
 pub type Painter { stencils: Map<LoadId, Stencil> = Map() }
@@ -67,7 +65,7 @@ fn Painter.draw_crackers(self, edit pass: RenderPass, world: World, lens: Lens) 
 
   for load in world.yard.loads {
     haul = world.hauls[load.id]
-    fallen = saturate(F32(haul.age) * tick_seconds / falling_seconds)
+    fallen = 1 - F32(haul.falling) / fall_length
     cracker = Cracker { flavor: haul.flavor, pose: load.pose, height: 1 - fallen * fallen }
     crackers.draw(edit pass, cracker, @stencils[load.id], lens)
   }
