@@ -4,7 +4,8 @@ import test_tabs { becomes_true, css, open_tab, wait }
 import ./colony/world { World }
 import ./looking {
   begin_stroke, color_at, color_under, count_around, is_ant, is_black, is_brick, is_cracker,
-  is_glowing, is_moss, is_pebble, is_slate, is_soil, is_yellow_chalk, look, open_page, use_tool,
+  is_glowing, is_moss, is_pebble, is_slate, is_soil, is_yellow_chalk, look, open_page, pixel_of,
+  use_tool,
 }
 
 with test_tabs
@@ -148,4 +149,21 @@ test "on a bare slab, a cracker from the box is carried home and eaten" {
   wait(1s)
   look(tab)
   expect count_around(tab, 273, 95, 5, is_cracker) < 30
+}
+
+test "a pinch zooms in, and drops no cracker" {
+  set_time_limit(3m)
+  tab = open_page()
+  wait(50ms)
+  tab.click("Pause")
+  (x, y) = pixel_of(tab, 288, 95)
+  tab.finger_down(css("canvas"), x, y, finger: 1)
+  tab.finger_down(css("canvas"), x - 60, y, finger: 2)
+  tab.finger_move(css("canvas"), x - 300, y, finger: 2)
+  tab.finger_up(finger: 2)
+  tab.finger_up(finger: 1)
+  look(tab)
+
+  // The hole now reaches to where the mound was.
+  expect count_around(tab, 288, 95, 10, is_black) == 90
 }

@@ -3,10 +3,12 @@ import browser
 import gpu
 import graphics
 import shading { vec2 }
+import extra/zoomable/buttons
 import ../picture/painter { Painter }
 import ./hand
 import ./legend { Legend }
 import ./session
+import ./viewport { closest_zoom }
 
 var screen: HTMLCanvasElement? = none
 var has_gpu: Bool? = none
@@ -45,13 +47,22 @@ pub view Stage() {
     <canvas
       role="img"
       aria-label="Ants carry crackers between pebbles and walls, to their nest on a slab of slate."
+      tabindex="0"
       on.mount={@screen = element}
       on.pointerdown={hand.press(event)}
       on.pointermove={hand.move(event)}
-      on.pointerup={hand.lift()}
-      on.pointercancel={hand.cancel()}
+      on.pointerup={hand.lift(event)}
+      on.pointercancel={hand.cancel(event)}
+      on.wheel.prevent={hand.turn_wheel(event)}
+      on.contextmenu={event.prevent_default()}
+      on.keydown={hand.steer_by_key(event)}
     ></canvas>
     <Legend/>
+    <buttons.Buttons
+      can_zoom_in={hand.sight.zoom < closest_zoom}
+      can_zoom_out={hand.sight.zoom > 1}
+      on.zoom={hand.zoom_by(value)}
+    />
     if @has_gpu == false { <p role="alert">"This page needs a browser with WebGPU."</p> }
   </div>
 }

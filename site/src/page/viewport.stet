@@ -1,19 +1,41 @@
 // Which part of the slab the window shows.
 import shading { Camera2d, Vec2, vec2 }
+import extra/gestures { Motion }
 import ../colony/slab
 
-// This much moss shows around the slab when it's all in view.
-const border = vec2(16, 16)
+pub const closest_zoom = 6
 
-// `window` is in the page's pixels, and `center` is in millimeters.
-pub type Viewport { window: Vec2 = vec2(1, 1), center: Vec2 = slab.size / 2, zoom: F32 = 1 }
+// The view can take in the slab and some of the moss around it.
+const extent = slab.size + 16
+
+// `window` is in the page's pixels, and `center` is in millimeters. All is in view at a zoom of 1.
+pub type Viewport {
+  pub readonly window: Vec2 = vec2(1, 1),
+  pub readonly zoom: F32 = 1,
+  center: Vec2 = slab.size / 2,
+}
 
 pub fn Viewport.new() -> Viewport { Viewport {} }
 
-pub fn Viewport.resize(edit self, window: Vec2) { @window = window.max(vec2(1, 1)) }
+// The ants would be specks if an upright phone showed the whole slab, so it starts zoomed in.
+pub fn Viewport.resize(edit self, window: Vec2) {
+  if is_upright(window) != is_upright(@window) {
+    @zoom = if is_upright(window) { 2.4 } else { 1 }
+  }
 
-fn Viewport.mm_per_pixel(self) -> F32 {
-  ((slab.size + border) / @window).max_abs_component() / @zoom
+  @window = window.max(vec2(1, 1))
+  @keep_slab_in_view()
+}
+
+fn is_upright(window: Vec2) -> Bool { window.y > window.x }
+
+// What was under the gesture stays under it.
+pub fn Viewport.follow(edit self, motion: Motion) {
+  pixel = vec2(F32(motion.x), F32(motion.y))
+  held = @place_under(pixel - vec2(F32(motion.dx), F32(motion.dy)))
+  @zoom = (@zoom * F32(motion.scale)).clamp(1, closest_zoom)
+  @center += held - @place_under(pixel)
+  @keep_slab_in_view()
 }
 
 pub fn Viewport.place_under(self, pixel: Vec2) -> Vec2 {
@@ -22,4 +44,11 @@ pub fn Viewport.place_under(self, pixel: Vec2) -> Vec2 {
 
 pub fn Viewport.camera(self) -> Camera2d {
   Camera2d { top_left: @place_under(Vec2.zero()), size: @window * @mm_per_pixel() }
+}
+
+fn Viewport.mm_per_pixel(self) -> F32 { (extent / @window).max_abs_component() / @zoom }
+
+fn Viewport.keep_slab_in_view(edit self) {
+  slack = (extent - @window * @mm_per_pixel()).max(Vec2.zero()) / 2
+  @center = @center.max(slab.size / 2 - slack).min(slab.size / 2 + slack)
 }
