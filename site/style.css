@@ -29,7 +29,9 @@ footer [aria-pressed="true"] { background: #f7d183; color: #2a1c05; }
 .memory input { width: 7rem; }
 .memory output { width: 5ch; font-variant-numeric: tabular-nums; }
 
-.legend { position: absolute; bottom: 0.2rem; padding: 0.1rem 0.8rem; border-radius: 1rem; background: #11170fd0; font-size: 0.8rem; pointer-events: none; }
+.legend { bottom: 0.2rem; }
+.tag { translate: -50% -100%; white-space: nowrap; }
+.legend, .tag { position: absolute; padding: 0.1rem 0.8rem; border-radius: 1rem; background: #11170fd0; font-size: 0.8rem; pointer-events: none; }
 .mood::before { content: ""; display: inline-block; width: 0.75em; height: 0.75em; margin-right: 0.4em; border: 2px solid; border-radius: 50%; }
 
 /* These are the colors in picture/chalk.stet. */

@@ -5,7 +5,7 @@ import ./colony/world { World }
 import ./looking {
   begin_stroke, color_at, color_under, count_around, is_ant, is_black, is_brick, is_cracker,
   is_glowing, is_moss, is_pebble, is_slate, is_soil, is_yellow_chalk, look, open_page, pixel_of,
-  use_tool,
+  point_at, use_tool,
 }
 
 with test_tabs
@@ -166,4 +166,23 @@ test "a pinch zooms in, and drops no cracker" {
 
   // The hole now reaches to where the mound was.
   expect count_around(tab, 288, 95, 10, is_black) == 90
+}
+
+test "a cracker's tag says how many more ants it needs, and then how its crew is doing" {
+  set_time_limit(3m)
+  tab = open_page()
+  tab.click("Pebble garden")
+  tab.click("Bare slab")
+  wait(50ms)
+
+  // With its dough it's 25 mm square, less its corners, and an ant lifts 60 square millimeters.
+  use_tool(tab, "Cracker", [(220, 85), (240, 85), (240, 105), (220, 105), (220, 85)])
+  expect tab.texts(css(".tag")) == ["needs 11 more ants"]
+  tag = tab.bounding_box(css(".tag"))
+  expect (tag.x + tag.width / 2).is_near(pixel_of(tab, 230, 95).0, 3)
+
+  point_at(tab, 235, 95)
+  expect becomes_true(10s, () => tab.has_text(css(".stage"), " ants, led by a newcomer"))
+  point_at(tab, 20, 20)
+  expect tab.count(css(".tag")) == 0
 }

@@ -8,6 +8,7 @@ import ./viewport { Viewport }
 
 pub var tool = Tool.cracker
 pub var stroke: Stroke? = none
+pub var hovering: Vec2? = none
 pub var sight = Viewport()
 
 var pointers = gestures.Pointers()
@@ -22,6 +23,7 @@ pub fn press(event: PointerEvent) {
 
 pub fn move(event: PointerEvent) {
   at = place_of(event)
+  @hovering = at
   if edit @stroke is some(drawn) { drawn.extend_to(at) }
   if @pointers.move(event) is some(motion) and @stroke is none { @sight.follow(motion) }
 }
@@ -35,6 +37,8 @@ pub fn cancel(event: PointerEvent) {
   @pointers.cancel(event)
   @stroke = none
 }
+
+pub fn leave() { @hovering = none }
 
 fn place_of(event: PointerEvent) -> Vec2 { @sight.place_under(vec2(F32(event.x), F32(event.y))) }
 

@@ -8,6 +8,7 @@ import ../picture/painter { Painter }
 import ./hand
 import ./legend { Legend }
 import ./session
+import ./tags { Tags }
 import ./viewport { closest_zoom }
 
 var screen: HTMLCanvasElement? = none
@@ -53,10 +54,12 @@ pub view Stage() {
       on.pointermove={hand.move(event)}
       on.pointerup={hand.lift(event)}
       on.pointercancel={hand.cancel(event)}
+      on.pointerleave={hand.leave()}
       on.wheel.prevent={hand.turn_wheel(event)}
       on.contextmenu={event.prevent_default()}
       on.keydown={hand.steer_by_key(event)}
     ></canvas>
+    if @has_gpu == true { <Tags/> }
     <Legend/>
     <buttons.Buttons
       can_zoom_in={hand.sight.zoom < closest_zoom}

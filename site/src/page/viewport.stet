@@ -42,6 +42,10 @@ pub fn Viewport.place_under(self, pixel: Vec2) -> Vec2 {
   @center + (pixel - @window / 2) * @mm_per_pixel()
 }
 
+pub fn Viewport.pixel_of(self, place: Vec2) -> Vec2 {
+  (place - @center) / @mm_per_pixel() + @window / 2
+}
+
 pub fn Viewport.camera(self) -> Camera2d {
   Camera2d { top_left: @place_under(Vec2.zero()), size: @window * @mm_per_pixel() }
 }
