@@ -2,15 +2,16 @@
 import widgets/toasts
 import widgets/tooltips
 import ./page/dials { Dials }
+import ./page/help { Help }
 import ./page/masthead { Masthead }
 import ./page/stage { Stage }
 import ./page/toolbar { Toolbar }
 
 view Page() {
-  <main class="dark">
+  <main class="dark" on.keydown={help.press_key(event)}>
     <Masthead/>
     <Stage/>
-    <footer><Toolbar/><Dials/></footer>
+    <footer><Toolbar/><Dials/><Help/></footer>
     <toasts.ToastList/>
     <tooltips.Tooltips/>
   </main>

@@ -106,6 +106,7 @@ test "walls, doors and pebbles appear where they're put, and can be rubbed out" 
 }
 
 test "a browser with no GPU is told so" {
+  set_time_limit(3m)
   expect open_tab("/").is_visible("This page needs a browser with WebGPU.")
 }
 
@@ -185,4 +186,24 @@ test "a cracker's tag says how many more ants it needs, and then how its crew is
   expect becomes_true(10s, () => tab.has_text(css(".stage"), " ants, led by a newcomer"))
   point_at(tab, 20, 20)
   expect tab.count(css(".tag")) == 0
+}
+
+test "keys pick up a tool, pause the world and open the help" {
+  set_time_limit(3m)
+  tab = open_tab("/")
+  tab.press("w")
+  expect tab.texts(css(".hint")) == ["Drag to lay a wall."]
+  tab.press("p")
+  expect tab.is_visible("Play")
+  tab.press("?")
+  expect tab.has_text(css("dialog"), "still remembers the way")
+  tab.click("Close")
+  expect tab.count(css("dialog")) == 0
+}
+
+test "the controls fit on a phone" {
+  set_time_limit(3m)
+  tab = open_page()
+  tab.resize(360, 740)
+  for part in ["header", "footer"] { expect not tab.overflows_horizontally(css(part)) }
 }

@@ -3,7 +3,7 @@ import icons { Icon }
 import ../colony/tools { Tool }
 import ./hand
 
-pub table label_of(tool: Tool) -> Str {
+table label_of(tool: Tool) -> Str {
   :cracker => "Cracker"
   :wall    => "Wall"
   :door    => "Door"

@@ -1,0 +1,57 @@
+// The keyboard's shortcuts, and a dialog that explains the world.
+import icons { Icon }
+import widgets/dialog
+import widgets/shortcuts { Command }
+import ../colony/tools { Tool }
+import ./hand
+import ./session
+
+type Action = pick_up(Tool) | pause | hurry | explain
+
+const commands = [
+  Command { id: Action.pick_up(:cracker), label: "Cracker", keys: "c" },
+  Command { id: Action.pick_up(:wall), label: "Wall", keys: "w" },
+  Command { id: Action.pick_up(:door), label: "Door", keys: "d" },
+  Command { id: Action.pick_up(:pebble), label: "Pebble", keys: "b" },
+  Command { id: Action.pick_up(:erase), label: "Erase", keys: "e" },
+  Command { id: Action.pause, label: "Pause or play", keys: "p" },
+  Command { id: Action.hurry, label: "Fast forward", keys: "f" },
+  Command { id: Action.explain, label: "Help", keys: "?" },
+]
+
+var listener = shortcuts.Listener()
+var is_open = false
+
+pub fn press_key(event: KeyEvent) {
+  wanted = @listener.press(event, commands) else return
+  match wanted {
+    :pick_up(tool) => hand.pick_up(tool)
+    :pause => session.toggle_pause()
+    :hurry => session.toggle_hurry()
+    :explain => @is_open = true
+  }
+}
+
+pub view Help() {
+  <button class="ghost icon" aria-label="Help" data-tip="Help" on.click={@is_open = true}>
+    <Icon name={icons.info}/>
+  </button>
+  if @is_open {
+    <dialog.Dialog aria-label="What's going on" on.close={@is_open = false}>
+      <div class="stack">
+        <h2>"What's going on"</h2>
+        <p>
+          "An ant with a cracker in its face can't see the way, so it pulls along with the motion "
+          "that it feels. That keeps a crew together, but it doesn't get them home."
+        </p>
+        <p>
+          "An ant that has only just taken hold still remembers the way. It glows, and steers for "
+          "a few seconds, until it forgets and goes along with the rest."
+        </p>
+        <p>"Scroll or pinch to zoom. To look around, drag with two fingers or the right button."</p>
+        <shortcuts.Sheet commands={commands}/>
+        <button on.click={@is_open = false}>"Close"</button>
+      </div>
+    </dialog.Dialog>
+  }
+}
