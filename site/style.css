@@ -44,6 +44,7 @@ footer [aria-pressed="true"] { background: #f7d183; color: #2a1c05; }
 @media (max-width: 980px) {
   main > header, main > footer { flex-wrap: wrap; justify-content: center; padding-inline: 0.5rem; }
   .story, .hint { flex-basis: 100%; order: 1; text-align: center; font-size: 0.8rem; }
+  .legend { top: 0.2rem; bottom: auto; }
 }
 
 @media (max-width: 480px) {

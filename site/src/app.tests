@@ -206,4 +206,6 @@ test "the controls fit on a phone" {
   tab = open_page()
   tab.resize(360, 740)
   for part in ["header", "footer"] { expect not tab.overflows_horizontally(css(part)) }
+  legend = tab.bounding_box(css(".legend"))
+  expect legend.y + legend.height < tab.bounding_box("Zoom in").y
 }
