@@ -5,8 +5,9 @@ import ../bakery/recipes { Recipe }
 import ../bakery/shape { Pose, Shape }
 import ../rules/clearance { Disc }
 import ../rules/roster { LoadId }
-import ../rules/yard { Load }
+import ../rules/yard { Load, Obstacle }
 import ./motion
+import ./slab
 import ./world { World }
 
 // Lands a cracker on the nearest spot that has room for it, which is sought along a spiral.
@@ -15,10 +16,22 @@ pub fn drop_near(edit world: World, cracker: Shape, aim: Pose) -> LoadId? {
   for k in 0..500 {
     pose = Pose { ..aim, center: aim.center + direction(F32(k) * 2.4) * (sqrt(F32(k)) * 3) }
     if world.yard.loads.any(load => would_crowd(cracker, pose, load)) { continue }
+    if is_across_a_wall(aim.center, pose.center, world.yard.obstacles) { continue }
     if world.add_load(shared, pose) is some(id) { return id }
   }
 
   none
+}
+
+// The part of a wall that's right under `from` doesn't count, so a cracker can fall off either
+// side.
+fn is_across_a_wall(from: Vec2, to: Vec2, obstacles: [Obstacle]) -> Bool {
+  obstacles.any(obstacle => {
+    obstacle.material == :wall and obstacle.discs.any(disc => {
+      slab.distance_to(disc, from) > 0
+        and outline.distance_to_edge(disc.center.in_mm(), from, to) < 1
+    })
+  })
 }
 
 fn would_crowd(cracker: Shape, pose: Pose, other: Load) -> Bool {
