@@ -28,7 +28,7 @@ fn pull_on(edit world: World, which: Size) -> List<Tug> {
     edit ant = world.ants[id]
     handle = load.handle(hold.grip.place)
     felt = last_motion.at(handle.at - load.pose.center)
-    whim = direction(ant.quirk * 100 + ant.whim(time * 0.3) * 3)
+    whim = direction(ant.quirk * 237 + ant.whim(time * 0.3) * 3)
     ant.lean = pull.lean_into(ant.lean, felt, handle.outward, whim)
     force = pull.pull(hold, ant.lean)
     ant.keep_hold(handle, force, world.room)
