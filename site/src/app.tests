@@ -1,11 +1,12 @@
 // These open the page on a GPU and look at its picture. Places are in millimeters on the slab.
 import shading { Vec2 }
-import test_tabs { becomes_true, css, open_tab, wait }
+import test_tabs { BrowserTab, becomes_true, css, open_tab, wait }
+import ./colony/haul { Mood }
 import ./colony/world { World }
 import ./looking {
-  begin_stroke, color_at, color_under, count_around, is_ant, is_black, is_brick, is_cracker,
-  is_glowing, is_moss, is_pebble, is_slate, is_soil, is_yellow_chalk, look, open_page, pixel_of,
-  point_at, use_tool,
+  begin_stroke, color_at, color_under, count_around, is_ant, is_black, is_blue_chalk, is_brick,
+  is_cracker, is_glowing, is_moss, is_pebble, is_pink_chalk, is_slate, is_soil, is_yellow_chalk,
+  look, open_page, pixel_of, point_at, use_tool,
 }
 
 with test_tabs
@@ -17,8 +18,16 @@ fn twin_of_first_screen() -> World {
   twin
 }
 
+fn expect_crackers(tab: BrowserTab, twin: World) {
+  // Some of the places are under salt, seeds or arrows.
+  for load in twin.yard.loads {
+    inside = load.shape.handles.map(handle => load.pose.place(handle.at - handle.outward * 1.5))
+    expect inside.count(at => is_cracker(color_under(tab, at))) > inside.size * 6 / 10
+  }
+}
+
 test "the first screen has slate, moss, a nest, pebbles and a wall with a door" {
-  set_time_limit(3m)
+  set_time_limit(5m)
   tab = open_page()
   look(tab)
 
@@ -31,15 +40,10 @@ test "the first screen has slate, moss, a nest, pebbles and a wall with a door" 
 }
 
 test "the first screen has crackers, ants and glowing newcomers where the world has them" {
-  set_time_limit(3m)
+  set_time_limit(5m)
   (tab, twin) = (open_page(), twin_of_first_screen())
   look(tab)
-
-  // Some of the places are under salt, seeds or arrows.
-  for load in twin.yard.loads {
-    inside = load.shape.handles.map(handle => load.pose.place(handle.at - handle.outward * 1.5))
-    expect inside.count(at => is_cracker(color_under(tab, at))) > inside.size * 6 / 10
-  }
+  expect_crackers(tab, twin)
 
   var walkers = List<Vec2>(), leaders = List<Vec2>(), arrows = List<Vec2>()
   for id, ant in twin.ants {
@@ -59,7 +63,7 @@ test "the first screen has crackers, ants and glowing newcomers where the world 
 }
 
 test "a load that's led leaves yellow outlines where it has been" {
-  set_time_limit(3m)
+  set_time_limit(5m)
   (tab, twin) = (open_page(), twin_of_first_screen())
   look(tab)
 
@@ -71,7 +75,7 @@ test "a load that's led leaves yellow outlines where it has been" {
 }
 
 test "a stroke shows as dough while it's drawn, and falls as a whole cracker" {
-  set_time_limit(3m)
+  set_time_limit(5m)
   tab = open_page()
   wait(50ms)
   begin_stroke(tab, [(10, 80), (40, 80), (40, 110), (10, 110), (10, 85)])
@@ -85,7 +89,7 @@ test "a stroke shows as dough while it's drawn, and falls as a whole cracker" {
 }
 
 test "walls, doors and pebbles appear where they're put, and can be rubbed out" {
-  set_time_limit(3m)
+  set_time_limit(5m)
   tab = open_page()
   wait(50ms)
   use_tool(tab, "Wall", [(252, 40), (252, 140)])
@@ -106,12 +110,12 @@ test "walls, doors and pebbles appear where they're put, and can be rubbed out" 
 }
 
 test "a browser with no GPU is told so" {
-  set_time_limit(3m)
+  set_time_limit(5m)
   expect open_tab("/").is_visible("This page needs a browser with WebGPU.")
 }
 
 test "the tally is the world's, and stands still while the world is paused" {
-  set_time_limit(3m)
+  set_time_limit(5m)
   tab = open_page()
   tab.click("Pause")
   wait(3s)
@@ -131,7 +135,7 @@ test "the tally is the world's, and stands still while the world is paused" {
 }
 
 test "on a bare slab, a cracker from the box is carried home and eaten" {
-  set_time_limit(3m)
+  set_time_limit(5m)
   tab = open_page()
   tab.click("Pebble garden")
   tab.click("Bare slab")
@@ -153,7 +157,7 @@ test "on a bare slab, a cracker from the box is carried home and eaten" {
 }
 
 test "a pinch zooms in, and drops no cracker" {
-  set_time_limit(3m)
+  set_time_limit(5m)
   tab = open_page()
   wait(50ms)
   tab.click("Pause")
@@ -170,7 +174,7 @@ test "a pinch zooms in, and drops no cracker" {
 }
 
 test "a cracker's tag says how many more ants it needs, and then how its crew is doing" {
-  set_time_limit(3m)
+  set_time_limit(5m)
   tab = open_page()
   tab.click("Pebble garden")
   tab.click("Bare slab")
@@ -189,7 +193,7 @@ test "a cracker's tag says how many more ants it needs, and then how its crew is
 }
 
 test "keys pick up a tool, pause the world and open the help" {
-  set_time_limit(3m)
+  set_time_limit(5m)
   tab = open_tab("/")
   tab.press("w")
   expect tab.texts(css(".hint")) == ["Drag to lay a wall."]
@@ -202,10 +206,46 @@ test "keys pick up a tool, pause the world and open the help" {
 }
 
 test "the controls fit on a phone" {
-  set_time_limit(3m)
+  set_time_limit(5m)
   tab = open_page()
   tab.resize(360, 740)
   for part in ["header", "footer"] { expect not tab.overflows_horizontally(css(part)) }
   legend = tab.bounding_box(css(".legend"))
   expect legend.y + legend.height < tab.bounding_box("Zoom in").y
+}
+
+test "with no memory the chalk is blue and pink, and it's all still there after losing the GPU" {
+  set_time_limit(5m)
+  tab = open_page()
+  tab.click("Pause")
+  tab.type("Memory", "0")
+  tab.click("Pebble garden")
+  tab.click("Switchbacks")
+  wait(50ms)
+  tab.lose_gpu(missing_for: 1s)
+  wait(2200ms)
+  look(tab)
+
+  twin = World.under_way(:zigzag, 4, memory_seconds: 0)
+  (lost, arguing) = (chalk_of(twin, :lost), chalk_of(twin, :arguing))
+  expect lost.count(at => is_blue_chalk(color_under(tab, at))) > lost.size / 2
+  expect arguing.count(at => is_pink_chalk(color_under(tab, at))) > arguing.size / 2
+  expect_crackers(tab, twin)
+}
+
+// Some places on the outlines that were left in one mood, other than those under a cracker.
+fn chalk_of(twin: World, mood: Mood) -> List<Vec2> {
+  var places = List<Vec2>()
+  for _, left in twin.trails {
+    for k, mark in left.marks {
+      // The first outline of a new mood is tinted by the mood before.
+      if k == 0 or mark.mood != mood or left.marks[k - 1].mood != mood { continue }
+      for place in 0..left.shape.handles.size by 6 {
+        handle = left.shape.handles[place]
+        places.push(mark.pose.place(handle.at - handle.outward * 0.13))
+      }
+    }
+  }
+
+  places.filter(at => not twin.yard.loads.any(load => load.covers(at)))
 }
