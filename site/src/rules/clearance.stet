@@ -83,9 +83,7 @@ fn Bounds.around(rim: [Point]) -> Bounds {
   claim every point in rim { result.has(point) }
 
   var bounds = Bounds { left: 1_000_000, top: 1_000_000, right: -1_000_000, bottom: -1_000_000 }
-  for done, point in rim {
-    invariant every k in 0..done { bounds.has(rim[k]) }
-
+  for point in rim {
     bounds = Bounds {
       left: min(bounds.left, point.x),
       top: min(bounds.top, point.y),

@@ -53,12 +53,12 @@ pub proof fn no_part_of_a_rim_ever_enters_a_disc(
   chord_stays_out(a, b, along, whole, kept, edge_sag)
   chord_stays_out(c, d, along, whole, kept, edge_sag)
   chord_stays_in(minus(a, c), minus(b, d), along, whole, 4 * stride_sag)
-  prove minus(start, end) == between(minus(a, c), minus(b, d), along, whole)
 
   // So its own path is one more short chord, and the margin covers the sag of both.
   chord_stays_out(start, end, moment, whole, (kept - edge_sag) * scale, stride_sag * scale)
+
+  // The prover can do without this step, but it's what decides how wide the margin has to be.
   prove kept - edge_sag - stride_sag > disc.radius * disc.radius
-  prove scale * scale > 0
 }
 
 // A short line between two places that are far from the origin stays nearly as far from it.
@@ -69,10 +69,10 @@ proof fn chord_stays_out(a: Offset, b: Offset, part: Int, whole: Int, least: Int
 
   rest = whole - part
   stewart(a, b, part, whole)
+
+  // Both ends are far out, and the chord sags most at its middle.
   prove whole * rest * squared(a) >= whole * rest * least
   prove whole * part * squared(b) >= whole * part * least
-  prove squared(minus(a, b)) >= 0
-  prove part * rest * squared(minus(a, b)) <= part * rest * (4 * sag)
   prove (rest - part) * (rest - part) >= 0
   prove 4 * part * rest * sag <= whole * whole * sag
 }
@@ -82,12 +82,7 @@ proof fn chord_stays_in(a: Offset, b: Offset, part: Int, whole: Int, most: Int) 
   require 0 <= part <= whole and squared(a) <= most and squared(b) <= most
   claim squared(between(a, b, part, whole)) <= most * (whole * whole)
 
-  rest = whole - part
   stewart(a, b, part, whole)
-  prove whole * rest * squared(a) <= whole * rest * most
-  prove whole * part * squared(b) <= whole * part * most
-  prove squared(minus(a, b)) >= 0
-  prove part * rest * squared(minus(a, b)) >= 0
 }
 
 // Stewart's theorem gives the distance from a triangle's corner to a place on the opposite side.
