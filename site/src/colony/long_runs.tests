@@ -37,7 +37,13 @@ fn step_checked(edit world: World) {
 fn expect_one_ant_to_a_grip(world: World) {
   grips = world.roster.holds.filter_map(hold => hold?.grip)
   expect Set.of(grips).size == grips.size
-  expect grips.all(grip => world.yard.loads.any(load => load.id == grip.load))
+
+  for id, entry in world.roster.holds {
+    grip = entry?.grip else continue
+    load =
+      world.yard.loads.first_where(load => load.id == grip.load) else panic("its load has gone")
+    expect (world.ants[id].at - load.handle(grip.place).at).length() < 3.5
+  }
 }
 
 fn expect_nothing_in_the_way(load: Load, world: World) {

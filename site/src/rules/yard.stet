@@ -41,8 +41,6 @@ pub type Yard {
 
 pub fn Yard.new() -> Yard { Yard {} }
 
-pub fn Yard.find_load(self, id: LoadId) -> Size? { @loads.find_where(load => load.id == id) }
-
 fn Yard.has_room_for(self, rim: [Point]) -> Bool {
   clearance.has_short_edges(rim)
     and clearance.is_on_slab(rim)
