@@ -61,53 +61,68 @@ pub fn Motion.sliding(take self, load: Load, yard: Yard) -> Motion {
 // A point of the rim that's about to meet something, and may only near it at `closing_speed`.
 data Contact { arm: Vec2, normal: Vec2, closing_speed: F32 }
 
-fn contacts_of(load: Load, yard: Yard) -> List<Contact> {
-  discs = discs_near(load, yard)
-  load.rim.filter_map(point => {
-    at = point.in_mm()
-    (distance, normal) = nearest_surface(at, discs)
-    if distance > berth + 0.6 { return none }
+// A disc in millimeters.
+data Bumper { center: Vec2, radius: F32 }
 
-    // A point that's too near already is eased out slowly.
-    Contact {
-      arm: at - load.pose.center,
-      normal,
-      closing_speed: max((distance - berth) / tick_seconds, -1),
+fn contacts_of(load: Load, yard: Yard) -> List<Contact> {
+  near_load = bumpers_near(load, yard)
+  var contacts = List<Contact>()
+
+  // Most of a rim is nowhere near anything, so the bumpers are narrowed down for each stretch of
+  // it.
+  for stretch in load.rim.chunks(9) {
+    middle = stretch[stretch.size / 2].in_mm()
+    near_stretch = near_load.filter(bumper => bumper.is_within(8, middle))
+    for point in stretch {
+      if contact_at(point.in_mm(), load, near_stretch) is some(contact) { contacts.push(contact) }
     }
-  })
+  }
+
+  contacts
 }
 
-fn discs_near(load: Load, yard: Yard) -> List<Disc> {
-  var discs = List<Disc>()
+fn contact_at(at: Vec2, load: Load, bumpers: [Bumper]) -> Contact? {
+  (distance, normal) = nearest_surface(at, bumpers)
+  if distance > berth + 0.6 { return none }
+
+  // A point that's too near already is eased out slowly.
+  closing_speed = max((distance - berth) / tick_seconds, -1)
+  Contact { arm: at - load.pose.center, normal, closing_speed }
+}
+
+fn bumpers_near(load: Load, yard: Yard) -> List<Bumper> {
+  var bumpers = List<Bumper>()
   for obstacle in yard.obstacles {
-    for disc in obstacle.discs {
-      if is_in_reach(disc, load) { discs.push(disc) }
-    }
+    for disc in obstacle.discs { add_if_near(edit bumpers, disc, load) }
   }
 
   for other in yard.loads {
-    if other.id == load.id { continue }
+    apart = (other.pose.center - load.pose.center).length() - other.shape.reach - load.shape.reach
+    if other.id == load.id or apart > 5 { continue }
     for center in other.rim {
-      disc = Disc { center, radius: gap_between_loads }
-      if is_in_reach(disc, load) { discs.push(disc) }
+      add_if_near(edit bumpers, Disc { center, radius: gap_between_loads }, load)
     }
   }
 
-  discs
+  bumpers
 }
 
-fn is_in_reach(disc: Disc, load: Load) -> Bool {
-  slab.distance_to(disc, load.pose.center) < load.shape.reach + 2
+fn add_if_near(edit bumpers: List<Bumper>, disc: Disc, load: Load) {
+  bumper = Bumper { center: disc.center.in_mm(), radius: disc.radius_in_mm() }
+  if bumper.is_within(load.shape.reach + 2, load.pose.center) { bumpers.push(bumper) }
 }
 
-// The distance to the nearest disc or edge of the slab, and the direction away from it.
-fn nearest_surface(at: Vec2, discs: [Disc]) -> (F32, Vec2) {
-  to_edge = slab.distance_to_edge(at)
-  if discs.min_by(disc => slab.distance_to(disc, at)) is some(disc)
-      and slab.distance_to(disc, at) < to_edge {
-    return (slab.distance_to(disc, at), (at - disc.center.in_mm()).normalize_or_zero())
+fn Bumper.is_within(self, distance: F32, at: Vec2) -> Bool {
+  (at - @center).length_squared() < (@radius + distance) * (@radius + distance)
+}
+
+// The distance to the nearest bumper or edge of the slab, and the direction away from it.
+fn nearest_surface(at: Vec2, bumpers: [Bumper]) -> (F32, Vec2) {
+  var least = slab.distance_to_edge(at), away = at.max(vec2(2, 2)).min(slab.size - 2) - at
+  for bumper in bumpers {
+    distance = (at - bumper.center).length() - bumper.radius
+    if distance < least { (least, away) = (distance, at - bumper.center) }
   }
 
-  inside = at.max(vec2(2, 2)).min(slab.size - 2)
-  (to_edge, (inside - at).normalize_or_zero())
+  (least, away.normalize_or_zero())
 }
