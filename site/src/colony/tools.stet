@@ -47,6 +47,11 @@ pub fn Stroke.pebble(self) -> Circle {
 }
 
 pub fn apply(edit world: World, stroke: Stroke) {
+  // Only a door or the eraser takes anything away from the walls and pebbles.
+  claim if stroke.tool is :cracker | :wall | :pebble {
+    identical(world.yard.obstacles[..old world.yard.obstacles.size], old world.yard.obstacles[..])
+  }
+
   match stroke.tool {
     :cracker => return drop_cracker(edit world, stroke)
     :wall => build_wall(edit world.yard, stroke.path)

@@ -52,3 +52,28 @@ test "a seventeenth cracker is refused" {
   for k in 0..16 { apply(edit world, tap(:cracker, F32(30 + k * 14), 95)) }
   expect apply(edit world, tap(:cracker, 30, 20)) fails Refusal.too_many_crackers
 }
+
+// Each disc on the slab, with what it's made of.
+fn discs_in(world: World) -> List<(yard.Material, Disc)> {
+  world.yard.obstacles.flat_map(obstacle => obstacle.discs.map(disc => (obstacle.material, disc)))
+}
+
+test "a door or the eraser takes the bricks within its reach, and leaves everything else" (
+  seed: u8,
+  brick: u8,
+) {
+  var world = World(:garden, seed)
+  apply(edit world, tap(:cracker, 170, 95))
+  apply(edit world, Stroke { tool: :wall, path: [vec2(140, 100), vec2(240, 70)] })
+  before = discs_in(world)
+
+  // The garden's own wall comes first, and has no pebble near it.
+  aim = before[Int(brick) % 100].1.center.in_mm()
+  (tool, reach) = each((Tool.door, F32(11)), (Tool.erase, F32(6)))
+  apply(edit world, tap(tool, aim.x, aim.y))
+
+  kept = before.filter(((_, disc)) => (disc.center.in_mm() - aim).length() - 2.4 >= reach)
+  after = discs_in(world)
+  expect kept.size < before.size
+  expect after.size == kept.size and kept.all(disc => after.has(disc))
+}

@@ -80,6 +80,9 @@ pub fn World.under_way(
 pub fn World.time(self) -> F32 { F32(@tick % (3600 * ticks_a_second)) * tick_seconds }
 
 pub fn World.step(edit self) {
+  // Only the viewer can add, move or take away a wall or a pebble.
+  claim identical(@yard.obstacles, old @yard.obstacles)
+
   @tick += 1
   if @tick % ticks_a_second == 0 { @food = foraging.scent_of_food(self) }
   if @tick % (3 * ticks_a_second) == 1 { dropping.drop_by_chance(edit self) }

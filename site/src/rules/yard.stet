@@ -39,7 +39,11 @@ pub type Yard {
     every obstacle in @obstacles { is_clear(load.rim, obstacle.discs) }
   }
 
-pub fn Yard.new() -> Yard { Yard {} }
+pub fn Yard.new() -> Yard {
+  claim result.obstacles.is_empty() and result.loads.is_empty()
+
+  Yard {}
+}
 
 fn Yard.has_room_for(self, rim: [Point]) -> Bool {
   clearance.has_short_edges(rim)
@@ -86,6 +90,7 @@ pub fn Yard.drop(edit self, shape: Frozen<Shape>, pose: Pose) -> LoadId? {
   claim (result is none) == not old @can_drop(shape, pose)
   claim if result is none { identical(self, old self) }
   claim identical(@loads[..old @loads.size], old @loads[..])
+  claim identical(@obstacles, old @obstacles)
 
   if not @can_drop(shape, pose) { return none }
   @loads.push(Load { id: @next_id, shape, pose, rim: rim_at(shape, pose) })
@@ -96,6 +101,8 @@ pub fn Yard.drop(edit self, shape: Frozen<Shape>, pose: Pose) -> LoadId? {
 pub fn Yard.remove_load(edit self, which: Size) -> Load {
   require which < @loads.size
   claim identical(@loads, old @loads[..which] + old @loads[which + 1..])
+  claim identical(result, old @loads[which])
+  claim identical(@obstacles, old @obstacles)
 
   @loads.remove(which)
 }
@@ -107,6 +114,8 @@ pub fn Yard.can_build(self, obstacle: Obstacle) -> Bool {
 }
 
 pub fn Yard.build(edit self, take obstacle: Obstacle) -> Bool {
+  claim result == old @can_build(obstacle)
+  claim if result { identical(@obstacles, old @obstacles + [obstacle]) } else { identical(self, old self) }
   claim identical(@loads, old @loads)
 
   if not @can_build(obstacle) { return false }
@@ -116,6 +125,8 @@ pub fn Yard.build(edit self, take obstacle: Obstacle) -> Bool {
 
 pub fn Yard.demolish(edit self, which: Size) -> Obstacle {
   require which < @obstacles.size
+  claim identical(@obstacles, old @obstacles[..which] + old @obstacles[which + 1..])
+  claim identical(result, old @obstacles[which])
   claim identical(@loads, old @loads)
 
   @obstacles.remove(which)
