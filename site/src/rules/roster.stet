@@ -42,8 +42,47 @@ pub fn Roster.is_taken(self, grip: Grip) -> Bool {
   @holds.any(entry => entry is some(hold) and hold.grip == grip)
 }
 
-pub fn Roster.crew_size(self, load: LoadId) -> Size {
-  @holds.count(entry => entry is some(hold) and hold.grip.load == load)
+// How many of a load's first `grips` grips have an ant on them.
+pub spec fn Roster.grips_taken(self, load: LoadId, grips: Size) -> Int {
+  if grips == 0 { return 0 }
+  @grips_taken(load, grips - 1) + Int(@is_taken(Grip { load, place: grips - 1 }))
+}
+
+// The ants on a load whose rim has `grips` grips. It's the number that you'd get by going around
+// the rim, so no grip is counted twice, and none is counted that isn't there.
+pub fn Roster.crew_size(self, load: LoadId, grips: Size) -> Size {
+  claim result == @grips_taken(load, grips)
+
+  proof ants_match_grips(self, load, grips)
+  @holds.count(entry => is_on_rim(entry, load, grips))
+}
+
+fn is_on_rim(entry: Hold?, load: LoadId, grips: Size) -> Bool {
+  entry is some(hold) and hold.grip.load == load and hold.grip.place < grips
+}
+
+// One more grip adds one more ant if it's taken, since no other ant can have it too.
+proof fn ants_match_grips(roster: Roster, load: LoadId, grips: Size) {
+  claim roster.holds.count(entry => is_on_rim(entry, load, grips))
+    == roster.grips_taken(load, grips)
+
+  if grips == 0 { return }
+  last = Grip { load, place: grips - 1 }
+  ants_match_grips(roster, load, grips - 1)
+  if roster.holds.find_where(entry => entry is some(hold) and hold.grip == last) is some(ant) {
+    count_differs_at(
+      roster.holds,
+      ant,
+      entry => is_on_rim(entry, load, grips),
+      entry => is_on_rim(entry, load, grips - 1),
+    )
+  } else {
+    count_same(
+      roster.holds,
+      entry => is_on_rim(entry, load, grips),
+      entry => is_on_rim(entry, load, grips - 1),
+    )
+  }
 }
 
 // A free ant gets a grip if nobody has it. A carrier is refused, so it can't top up its memory.

@@ -8,7 +8,7 @@ test "of several ants that reach for one grip in the same tick, only the first g
   expect roster.take_hold(1, front, east, 5)
   expect not roster.take_hold(0, front, east, 5)
   expect not roster.take_hold(2, front, east, 5)
-  expect roster.crew_size(7) == 1
+  expect roster.crew_size(7, 2) == 1
 
   roster.let_go(1)
   expect roster.take_hold(2, front, east, 5)
@@ -19,7 +19,7 @@ test "a crew is only the ants on that load" {
   expect roster.take_hold(0, front, east, 5)
   expect roster.take_hold(1, Grip { load: 7, place: 1 }, east, 5)
   expect roster.take_hold(2, Grip { load: 8, place: 0 }, east, 5)
-  expect (roster.crew_size(7), roster.crew_size(8), roster.crew_size(9)) == (2, 1, 0)
+  expect (roster.crew_size(7, 2), roster.crew_size(8, 2), roster.crew_size(9, 2)) == (2, 1, 0)
 }
 
 test "a carrier forgets the way, and can't learn it again without letting go" {

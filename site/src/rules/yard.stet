@@ -29,6 +29,15 @@ pub fn Load.covers(self, at: Vec2) -> Bool {
 
 pub fn Load.handle(self, place: Size) -> Handle { @pose.place_handle(@shape.handles[place]) }
 
+// The roster knows nothing of shapes, so it may list a grip that this rim doesn't have. An ant that
+// holds one of those isn't counted.
+pub fn Load.crew_size(self, roster: Roster) -> Size {
+  claim result == roster.grips_taken(@id, @shape.handles.size)
+
+  roster.crew_size(@id, @shape.handles.size)
+}
+
+// `next_id` never goes down, so a new load can't inherit the crew of one that has gone.
 pub type Yard {
   pub readonly obstacles: List<Obstacle> = [],
   pub readonly loads: List<Load> = [],
@@ -38,6 +47,11 @@ pub type Yard {
   claim every load in @loads {
     every obstacle in @obstacles { is_clear(load.rim, obstacle.discs) }
   }
+  // A crew is counted by its load's id, so no two loads share one.
+  claim every later in 0..@loads.size {
+    every earlier in 0..later { @loads[earlier].id != @loads[later].id }
+  }
+  claim every load in @loads { load.id < @next_id }
 
 pub fn Yard.new() -> Yard {
   claim result.obstacles.is_empty() and result.loads.is_empty()
@@ -58,20 +72,21 @@ pub fn Yard.carry(edit self, which: Size, pose: Pose, roster: Roster) -> Bool {
   require which < @loads.size
   spec before = old @loads[which]
   spec wanted = rim_at(before.shape, pose)
-  spec has_quorum = roster.crew_size(before.id) >= before.shape.quorum
+  spec has_quorum = before.crew_size(roster) >= before.shape.quorum
   claim result
     == (has_quorum and clearance.is_short_stride(before.rim, wanted) and old @has_room_for(wanted))
   claim if result { identical(@loads[which].pose, pose) } else { identical(self, old self) }
   claim @loads[which].id == before.id and identical(@loads[which].shape, before.shape)
   claim @loads.size == old @loads.size and identical(@obstacles, old @obstacles)
+  claim @next_id == old @next_id
   claim every other in 0..@loads.size {
     other == which or identical(@loads[other], old @loads[other])
   }
 
   // Whatever its quorum is, a load never slides off by itself or with a single ant.
-  claim if roster.crew_size(before.id) < 2 { identical(self, old self) }
+  claim if before.crew_size(roster) < 2 { identical(self, old self) }
 
-  if roster.crew_size(@loads[which].id) < @loads[which].shape.quorum { return false }
+  if @loads[which].crew_size(roster) < @loads[which].shape.quorum { return false }
   rim = rim_at(@loads[which].shape, pose)
   if not (clearance.is_short_stride(@loads[which].rim, rim) and @has_room_for(rim)) { return false }
   @loads[which] = Load { ..@loads[which], pose, rim }
@@ -89,6 +104,15 @@ pub fn Yard.can_drop(self, shape: Frozen<Shape>, pose: Pose) -> Bool {
 pub fn Yard.drop(edit self, shape: Frozen<Shape>, pose: Pose) -> LoadId? {
   claim (result is none) == not old @can_drop(shape, pose)
   claim if result is none { identical(self, old self) }
+  claim if result is some(id) {
+    spec added = @loads[old @loads.size]
+    @loads.size == old @loads.size + 1
+      and added.id == id
+      and identical(added.shape, shape)
+      and identical(added.pose, pose)
+  }
+
+  claim if result is some(id) { old @next_id <= id < @next_id }
   claim identical(@loads[..old @loads.size], old @loads[..])
   claim identical(@obstacles, old @obstacles)
 
@@ -102,7 +126,7 @@ pub fn Yard.remove_load(edit self, which: Size) -> Load {
   require which < @loads.size
   claim identical(@loads, old @loads[..which] + old @loads[which + 1..])
   claim identical(result, old @loads[which])
-  claim identical(@obstacles, old @obstacles)
+  claim identical(@obstacles, old @obstacles) and @next_id == old @next_id
 
   @loads.remove(which)
 }
@@ -115,8 +139,13 @@ pub fn Yard.can_build(self, obstacle: Obstacle) -> Bool {
 
 pub fn Yard.build(edit self, take obstacle: Obstacle) -> Bool {
   claim result == old @can_build(obstacle)
-  claim if result { identical(@obstacles, old @obstacles + [obstacle]) } else { identical(self, old self) }
-  claim identical(@loads, old @loads)
+  claim if result {
+    identical(@obstacles, old @obstacles + [obstacle])
+  } else {
+    identical(self, old self)
+  }
+
+  claim identical(@loads, old @loads) and @next_id == old @next_id
 
   if not @can_build(obstacle) { return false }
   @obstacles.push(obstacle)
@@ -127,7 +156,7 @@ pub fn Yard.demolish(edit self, which: Size) -> Obstacle {
   require which < @obstacles.size
   claim identical(@obstacles, old @obstacles[..which] + old @obstacles[which + 1..])
   claim identical(result, old @obstacles[which])
-  claim identical(@loads, old @loads)
+  claim identical(@loads, old @loads) and @next_id == old @next_id
 
   @obstacles.remove(which)
 }

@@ -30,6 +30,23 @@ test "nine ants can't move a load that needs ten, and nor can ten on another loa
   expect yard.loads[0].pose == at(50.5)
 }
 
+test "a tenth ant makes up the quorum at the square's last grip, but not at one past it" {
+  var yard = Yard(), crew = crew_of(10, 0)
+  expect yard.drop(square(), at(50)) == 0
+  place = each(31, 32)
+  crew.let_go(9)
+  expect crew.take_hold(9, Grip { load: 0, place }, vec2(1, 0), 0)
+  expect yard.carry(0, at(50.5), crew) == (place == 31)
+}
+
+test "the crew of a load that has gone can't move the one that takes its place" {
+  var yard = Yard()
+  expect yard.drop(square(), at(50)) == 0
+  _ = yard.remove_load(0)
+  expect yard.drop(square(), at(50)) == 1
+  expect not yard.carry(0, at(50.5), crew_of(10, 0))
+}
+
 test "a load stops short of a wall, and can't jump it" {
   var yard = Yard()
   expect yard.build(post(65)) and yard.drop(square(), at(50)) == 0
