@@ -28,7 +28,9 @@ pub type Shape {
   // No load moves by itself, or for one ant alone.
   claim @quorum >= 2
   // Each grip is at a point of the rim.
-  claim every handle in @handles { any point in @points { identical(handle.at, point) } }
+  claim every handle in @handles {
+    any point in @points { identical(handle.at, point) }
+  }
 
 // The outline may be anywhere and run either way, but it has to have some area.
 pub fn Shape.new(corners: [Vec2]) -> Shape {

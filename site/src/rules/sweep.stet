@@ -17,32 +17,61 @@ spec fn between(a: Offset, b: Offset, part: Int, whole: Int) -> Offset {
   Offset { x: (whole - part) * a.x + part * b.x, y: (whole - part) * a.y + part * b.y }
 }
 
-// Let a rim slide straight from one place that the yard allows to the next. Take the spot that's
-// `along / whole` of the way down any edge, at the moment that's `moment / whole` of the way
-// through the move. That spot is outside every disc.
-pub proof fn no_part_of_a_rim_ever_enters_a_disc(
-  from: [Point],
-  to: [Point],
-  discs: [Disc],
-  which: Size,
-  edge: Size,
-  along: Int,
-  moment: Int,
-  whole: Int,
-) {
+// The spot that's `along / whole` of the way down one edge of a rim, at the moment that's
+// `moment / whole` of the way through a move.
+data Spot { edge: Size, along: Int, moment: Int, whole: Int }
+  where 0 < whole and 0 <= along <= whole and 0 <= moment <= whole
+
+// Where the spot is while the rim lies still, times `whole`.
+spec fn Spot.on(self, rim: [Point], disc: Disc) -> Offset {
+  require @edge < rim.size
+
+  next = clearance.next_point(@edge, rim.size)
+  between(offset(rim[@edge], disc), offset(rim[next], disc), @along, @whole)
+}
+
+spec fn Spot.is_outside(self, disc: Disc, from: [Point], to: [Point]) -> Bool {
+  require @edge < from.size and from.size == to.size
+
+  squared(between(@on(from, disc), @on(to, disc), @moment, @whole))
+    > disc.radius * disc.radius * (@whole * @whole) * (@whole * @whole)
+}
+
+// As the rim slides straight from one place to the other, no part of it ever touches a disc.
+pub spec fn slides_clear(from: [Point], to: [Point], discs: [Disc]) -> Bool {
+  from.size == to.size and every disc in discs {
+    every spot: Spot {
+      if spot.edge < from.size { spot.is_outside(disc, from, to) }
+    }
+  }
+}
+
+// The limits are the ones that the yard keeps, and `Yard.carry` applies this to each of its moves.
+pub proof fn short_moves_slide_clear(from: [Point], to: [Point], discs: [Disc]) {
   require clearance.is_clear(from, discs) and clearance.is_clear(to, discs)
   require clearance.has_short_edges(from) and clearance.has_short_edges(to)
   require clearance.is_short_stride(from, to)
-  require which < discs.size and edge < from.size
-  require 0 < whole and 0 <= along <= whole and 0 <= moment <= whole
+  claim slides_clear(from, to, discs)
 
-  spec disc = discs[which]
-  spec next = clearance.next_point(edge, from.size)
-  spec start = between(offset(from[edge], disc), offset(from[next], disc), along, whole)
-  spec end = between(offset(to[edge], disc), offset(to[next], disc), along, whole)
-  claim squared(between(start, end, moment, whole))
-    > disc.radius * disc.radius * (whole * whole) * (whole * whole)
+  prove every disc in discs {
+    every spot: Spot {
+      if spot.edge < from.size { spot.is_outside(disc, from, to) }
+    }
+  } by {
+    spot_stays_outside(spot, disc, from, to)
+  }
+}
 
+proof fn spot_stays_outside(spot: Spot, disc: Disc, from: [Point], to: [Point]) {
+  require every point in from { clearance.keeps_margin(point, disc) }
+  require every point in to { clearance.keeps_margin(point, disc) }
+  require clearance.has_short_edges(from) and clearance.has_short_edges(to)
+  require clearance.is_short_stride(from, to) and spot.edge < from.size
+  claim spot.is_outside(disc, from, to)
+
+  Spot { edge, along, moment, whole } = spot
+  next = clearance.next_point(edge, from.size)
+  (start, end) = (spot.on(from, disc), spot.on(to, disc))
   (a, b) = (offset(from[edge], disc), offset(from[next], disc))
   (c, d) = (offset(to[edge], disc), offset(to[next], disc))
   kept = (disc.radius + margin) * (disc.radius + margin)

@@ -5,6 +5,7 @@ import ../bakery/outline
 import ../bakery/shape { Handle, Pose, Shape }
 import ./clearance { Disc, Point, Rim, clears, is_clear }
 import ./roster { LoadId, Roster }
+import ./sweep
 
 pub type Material = wall | pebble
 pub data Obstacle { material: Material, discs: List<Disc> }
@@ -85,6 +86,13 @@ pub fn Yard.carry(edit self, which: Size, pose: Pose, roster: Roster) -> Bool {
 
   // Whatever its quorum is, a load never slides off by itself or with a single ant.
   claim if before.crew_size(roster) < 2 { identical(self, old self) }
+
+  // No part of the rim touches an obstacle on its way from where it was to where it is.
+  claim every obstacle in @obstacles {
+    sweep.slides_clear(before.rim, @loads[which].rim, obstacle.discs)
+  } by {
+    sweep.short_moves_slide_clear(before.rim, @loads[which].rim, obstacle.discs)
+  }
 
   if @loads[which].crew_size(roster) < @loads[which].shape.quorum { return false }
   rim = rim_at(@loads[which].shape, pose)
