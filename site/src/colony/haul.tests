@@ -25,7 +25,7 @@ test "a crew waits, is led, gets lost, argues, and then makes a discovery" {
   expect haul.mood == :lost
 
   for _ in 0..8 * 60 {
-    haul.note_effort([Tug { at: east, force: east }, Tug { at: east, force: -east }], Motion {})
+    haul.note_effort([Tug { arm: east, force: east }, Tug { arm: east, force: -east }], Motion {})
     haul.review(load, crew, 175)
   }
 

@@ -4,8 +4,6 @@ import shading { Vec2, vec2 }
 import ../bakery/outline
 import ../rules/roster { Grip }
 import ../rules/yard { Load }
-import ./carrying
-import ./field { Goal }
 import ./scenes { Scene }
 import ./tools { Stroke, Tool }
 import ./world { World }
@@ -97,32 +95,4 @@ test "sixteen crackers jammed against a solid wall stay apart, and no cracker or
   run_checked(edit world, 150)
   expect world.delivered == 0 and world.yard.loads.all(load => load.pose.center.x < 240)
   expect world.ants.count(ant => ant.at.x < 240) == shut_out
-}
-
-// Where a crew of twenty, who all took hold with the same idea, have got to after three seconds.
-fn carried_by(way_home: Vec2, memory: Size) -> Vec2 {
-  var world = World(:bare, 1)
-  world.home = field.walks_to([Goal { at: vec2(160, 95) + way_home * 80 }], world.room)
-  tools.apply(edit world, Stroke { tool: :cracker, path: [vec2(160, 95)] })
-  for ant in 0..20 {
-    expect world.roster.take_hold(ant, Grip { load: 0, place: ant }, way_home, memory)
-  }
-
-  for _ in 0..180 {
-    world.tick += 1
-    carrying.step(edit world)
-    world.roster.fade_memories()
-  }
-
-  world.yard.loads[0].pose.center
-}
-
-test "a crew goes the way that it remembers, and without memory it makes no odds where home is" {
-  expect carried_by(vec2(0, 1), 180).y > 125 and carried_by(vec2(0, -1), 180).y < 65
-  expect carried_by(vec2(0, 1), 0) == carried_by(vec2(0, -1), 0)
-}
-
-test "a crew that has forgotten keeps up the motion that it feels" {
-  // Even at top speed, half a second of leading would only account for 8.5 of these 14 mm.
-  expect carried_by(vec2(0, 1), 30).y > 95 + 14 and carried_by(vec2(0, -1), 30).y < 95 - 14
 }

@@ -15,7 +15,8 @@ const berth = F32(clearance.margin) / 1000 + 0.08
 // Loads stay this many microns apart, which leaves room for the ants between them.
 pub const gap_between_loads = 3_000
 
-pub data Tug { at: Vec2, force: Vec2 }
+// `arm` runs from the load's center to the grip.
+pub data Tug { arm: Vec2, force: Vec2 }
 
 // `spin` is in radians a second.
 pub data Motion { velocity: Vec2 = Vec2.zero(), spin: F32 = 0 }
@@ -35,10 +36,7 @@ pub fn under(tugs: [Tug], load: Load) -> Motion {
   // An ant that pulls harder can't walk any faster for it.
   drag = (tugs.sum(tug => max(tug.force.length(), 1)) + F32(load.shape.quorum)) / top_speed
   var motion = Motion {}
-  for tug in tugs {
-    motion.add(tug.at - load.pose.center, tug.force / drag, load)
-  }
-
+  for tug in tugs { motion.add(tug.arm, tug.force / drag, load) }
   motion
 }
 

@@ -10,11 +10,11 @@ fn yard_with_a_square() -> Yard {
 
 test "a pull through the middle moves a load, and opposite pulls on its sides turn it" {
   load = yard_with_a_square().loads[0]
-  straight = under([Tug { at: vec2(111, 100), force: vec2(1, 0) }], load)
+  straight = under([Tug { arm: vec2(11, 0), force: vec2(1, 0) }], load)
   expect straight.velocity.x > 0 and straight.velocity.y == 0 and straight.spin == 0
 
   turning = under(
-    [Tug { at: vec2(111, 100), force: vec2(0, 1) }, Tug { at: vec2(89, 100), force: vec2(0, -1) }],
+    [Tug { arm: vec2(11, 0), force: vec2(0, 1) }, Tug { arm: vec2(-11, 0), force: vec2(0, -1) }],
     load,
   )
   expect turning.velocity == Vec2.zero() and turning.at(vec2(11, 0)).y > 0
