@@ -1,32 +1,76 @@
 // Where a cracker breaks.
 import shading { Vec2 }
 import ./outline
+import ./shape { Shape }
 
 // In square millimeters.
 const smallest_half = 40
 
+// In millimeters. The gap is over half as wide as a shape's edges are long, so no two edges can
+// cross between the points that are measured.
+const least_gap = 0.8
+const most_overhang = 0.3
+
+// `center` is where the half lies in the whole.
+pub data Half { shape: Shape, center: Vec2 }
+
+fn Half.new(corners: [Vec2]) -> Half {
+  Half { shape: Shape(corners), center: outline.centroid(corners) }
+}
+
+fn Half.points(self) -> List<Vec2> { @shape.points.map(point => point + @center) }
+
+// It runs between two points of an outline.
+data Crack { from: Int, to: Int, cost: F32 }
+
 // Breaks an outline along the shortest crack that gives fair shares, which is a neck if it has one.
-// The two points at the crack's ends are left out, so the halves come out a little apart.
-pub fn halves(points: [Vec2]) -> (List<Vec2>, List<Vec2>)? {
-  var best: (List<Vec2>, List<Vec2>)? = none, least_cost = F32.max_value()
+pub fn halves(points: [Vec2]) -> (Half, Half)? {
+  for crack in cracks_by_cost(points) {
+    if break_along(crack, points) is some(pair) { return pair }
+  }
+
+  none
+}
+
+fn cracks_by_cost(points: [Vec2]) -> List<Crack> {
+  var cracks = List<Crack>()
   stride = points.size / 80 + 1
   for from in 0..points.size by stride {
     for to in from + 1..points.size by stride {
       shorter_side = min(to - from, points.size - (to - from))
       cost = (points[to] - points[from]).length() / F32(shorter_side).powi(2)
-      if cost >= least_cost or not runs_inside(points, from, to) { continue }
-
-      (one, other) = (points[from + 1..to], points[to + 1..] + points[..from])
-      if min(outline.signed_area(one), outline.signed_area(other)) > smallest_half {
-        best = (one, other)
-        least_cost = cost
-      }
+      cracks.push(Crack { from, to, cost })
     }
   }
 
-  best
+  cracks.sort_with((a, b) => a.cost < b.cost)
+  cracks
+}
+
+// The two points at the crack's ends are left out, so the halves come out a little apart.
+fn break_along(crack: Crack, points: [Vec2]) -> (Half, Half)? {
+  (from, to) = (crack.from, crack.to)
+  if not runs_inside(points, from, to) { return none }
+  (near_side, far_side) = (points[from + 1..to], points[to + 1..] + points[..from])
+  if min(outline.signed_area(near_side), outline.signed_area(far_side)) <= smallest_half {
+    return none
+  }
+
+  // Each half is closed by an edge beside the crack, which may cut across a crevice that the crack
+  // itself missed. So it's the finished halves that are checked.
+  (one, other) = (Half(near_side), Half(far_side))
+  if is_clean(one, other, points) and is_clean(other, one, points) { (one, other) } else { none }
 }
 
 fn runs_inside(points: [Vec2], from: Int, to: Int) -> Bool {
   Int(11).all_below(k => outline.encloses(points, points[from].mix(points[to], F32(k + 1) / 12)))
+}
+
+// Whether a half stays within the whole, and away from the other half.
+fn is_clean(half: Half, other: Half, whole: [Vec2]) -> Bool {
+  others_points = other.points()
+  half.points().all(point => {
+    outline.distance_outside(whole, point) < most_overhang
+      and outline.distance_outside(others_points, point) > least_gap
+  })
 }

@@ -39,6 +39,14 @@ pub fn distance_to_edge(at: Vec2, a: Vec2, b: Vec2) -> F32 {
   (a.mix(b, along) - at).length()
 }
 
+// It's zero anywhere inside the outline.
+pub fn distance_outside(outline: [Vec2], at: Vec2) -> F32 {
+  if encloses(outline, at) { return 0 }
+  var least = F32.max_value()
+  for k, point in outline { least = min(least, distance_to_edge(at, point, wrapped(outline, k + 1))) }
+  least
+}
+
 pub fn length(path: [Vec2]) -> F32 {
   var total: F32 = 0
   for k in 1..path.size { total += (path[k] - path[k - 1]).length() }

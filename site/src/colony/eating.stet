@@ -1,8 +1,7 @@
 // How a load's journey ends. It's eaten at the nest, or else its crew gives up and breaks it, so
 // that no door stays jammed for good.
 import ../bakery/halves { halves }
-import ../bakery/outline
-import ../bakery/shape { Pose, Shape }
+import ../bakery/shape { Pose }
 import ../rules/roster { Ticks }
 import ../rules/yard { Load }
 import ./slab
@@ -54,7 +53,7 @@ fn gnaw_in_two(edit world: World, which: Size) -> Bool {
   if load.shape.area < smallest_to_break { return false }
   (one, other) = halves(load.shape.points) else return false
   pieces = [one, other].map(half => {
-    (Frozen.of(Shape(half)), Pose { ..load.pose, center: load.pose.place(outline.centroid(half)) })
+    (Frozen.of(half.shape), Pose { ..load.pose, center: load.pose.place(half.center) })
   })
 
   if not pieces.all(((piece, pose)) => world.yard.can_drop(piece, pose)) { return false }
