@@ -6,9 +6,8 @@ import ./shape { Shape }
 // In square millimeters.
 const smallest_half = 40
 
-// In millimeters. The gap is over half as wide as a shape's edges are long, so no two edges can
-// cross between the points that are measured.
-const least_gap = 0.8
+// In millimeters. The gap is a little wider than the yard keeps between any two rims.
+const least_gap = 1.6
 const most_overhang = 0.3
 
 // `center` is where the half lies in the whole.

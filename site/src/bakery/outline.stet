@@ -43,7 +43,10 @@ pub fn distance_to_edge(at: Vec2, a: Vec2, b: Vec2) -> F32 {
 pub fn distance_outside(outline: [Vec2], at: Vec2) -> F32 {
   if encloses(outline, at) { return 0 }
   var least = F32.max_value()
-  for k, point in outline { least = min(least, distance_to_edge(at, point, wrapped(outline, k + 1))) }
+  for k, point in outline {
+    least = min(least, distance_to_edge(at, point, wrapped(outline, k + 1)))
+  }
+
   least
 }
 

@@ -56,7 +56,13 @@ fn gnaw_in_two(edit world: World, which: Size) -> Bool {
     (Frozen.of(half.shape), Pose { ..load.pose, center: load.pose.place(half.center) })
   })
 
-  if not pieces.all(((piece, pose)) => world.yard.can_drop(piece, pose)) { return false }
+  // The halves have no room until the whole has gone, so they're tried in a copy of the yard.
+  var trial = copy world.yard
+  _ = trial.remove_load(which)
+  for (piece, pose) in pieces {
+    if trial.drop(piece, pose) is none { return false }
+  }
+
   flavor = world.hauls[load.id].flavor
   world.remove_load(which)
   for (piece, pose) in pieces {

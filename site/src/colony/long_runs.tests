@@ -4,6 +4,7 @@ import shading { Vec2, vec2 }
 import ../bakery/outline
 import ../rules/roster { Grip }
 import ../rules/yard { Load }
+import ./dice { Dice }
 import ./scenes { Scene }
 import ./tools { Stroke, Tool }
 import ./world { World }
@@ -95,4 +96,21 @@ test "sixteen crackers jammed against a solid wall stay apart, and no cracker or
   run_checked(edit world, 150)
   expect world.delivered == 0 and world.yard.loads.all(load => load.pose.center.x < 240)
   expect world.ants.count(ant => ant.at.x < 240) == shut_out
+}
+
+// With each of these seeds, a crew used to shove a fresh half into its neighbor.
+test "jagged crackers that are gnawed up behind a slanting wall stay apart" {
+  set_time_limit(3m)
+  seed = each(20, 36)
+  var world = World.under_way(:bare, seed), dice = Dice(seed)
+  wall = [vec2(dice.between(200, 250), -5), vec2(dice.between(200, 250), 195)]
+  tools.apply(edit world, Stroke { tool: :wall, path: wall })
+  for _ in 0..10 {
+    middle = vec2(dice.between(140, 190), dice.between(30, 160))
+    path = List.filled_by(6, _ => middle + vec2(dice.between(-20, 20), dice.between(-20, 20)))
+    tools.apply(edit world, Stroke { tool: :cracker, path }) catch :no_room {}
+  }
+
+  run_checked(edit world, 110)
+  expect world.yard.loads.size > 10 and world.delivered == 0
 }

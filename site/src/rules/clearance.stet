@@ -12,6 +12,10 @@ pub const longest_edge = 2_000
 pub const longest_stride = 1_000
 pub const margin = 400
 
+// The points of two rims stay this far apart. If two edges crossed, an end of one would be nearer
+// than this to an end of the other.
+const gap_between_rims = 1_500
+
 pub type Microns = Int where -1_000_000 <= it <= 1_000_000
 pub type Radius = Int where 2_000 <= it <= 30_000
 
@@ -57,6 +61,35 @@ pub fn clears(rim: [Point], discs: [Disc]) -> Bool {
   discs.all(disc => bounds.is_far_from(disc) or rim.all(point => keeps_margin(point, disc)))
 }
 
+pub spec fn are_apart(rim: [Point], other: [Point]) -> Bool {
+  every a in rim {
+    every b in other { keeps_gap(a, b) }
+  }
+}
+
+// Each rim in turn is cut down to the points that are near the box around what's left of the other.
+pub fn stays_off(rim: [Point], bounds: Bounds, other: [Point], others_bounds: Bounds) -> Bool {
+  proved require bounds.has_all(rim) and others_bounds.has_all(other)
+  claim result == are_apart(rim, other)
+  claim result == are_apart(other, rim)
+
+  if not bounds.is_near(others_bounds) { return true }
+  theirs = points_near(bounds, other)
+  ours = points_near(Bounds.around(theirs), rim)
+  points_near(Bounds.around(ours), theirs).all(b => ours.all(a => keeps_gap(a, b)))
+}
+
+fn points_near(bounds: Bounds, points: [Point]) -> List<Point> {
+  points.filter(point => bounds.is_near(Bounds.at(point)))
+}
+
+fn keeps_gap(a: Point, b: Point) -> Bool {
+  claim if (a.x - b.x).abs() > gap_between_rims { result }
+  claim if (a.y - b.y).abs() > gap_between_rims { result }
+
+  not is_within(a, b, gap_between_rims)
+}
+
 pub fn is_on_slab(rim: [Point]) -> Bool {
   rim.all(point => 0 <= point.x <= slab_width and 0 <= point.y <= slab_height)
 }
@@ -77,10 +110,14 @@ pub fn is_within(a: Point, b: Point, distance: Microns) -> Bool {
   squared_distance(a, b) <= distance * distance
 }
 
-type Bounds { left: Microns, top: Microns, right: Microns, bottom: Microns }
+pub type Bounds { left: Microns, top: Microns, right: Microns, bottom: Microns }
 
-fn Bounds.around(rim: [Point]) -> Bounds {
-  claim every point in rim { result.has(point) }
+fn Bounds.at(point: Point) -> Bounds {
+  Bounds { left: point.x, top: point.y, right: point.x, bottom: point.y }
+}
+
+pub fn Bounds.around(rim: [Point]) -> Bounds {
+  claim result.has_all(rim)
 
   var bounds = Bounds { left: 1_000_000, top: 1_000_000, right: -1_000_000, bottom: -1_000_000 }
   for point in rim {
@@ -97,6 +134,23 @@ fn Bounds.around(rim: [Point]) -> Bounds {
 
 spec fn Bounds.has(self, point: Point) -> Bool {
   @left <= point.x <= @right and @top <= point.y <= @bottom
+}
+
+pub spec fn Bounds.has_all(self, rim: [Point]) -> Bool {
+  every point in rim { @has(point) }
+}
+
+fn Bounds.is_near(self, other: Bounds) -> Bool {
+  claim every a: Point {
+    every b: Point {
+      if not result and @has(a) and other.has(b) { keeps_gap(a, b) and keeps_gap(b, a) }
+    }
+  }
+
+  other.left - @right <= gap_between_rims
+    and @left - other.right <= gap_between_rims
+    and other.top - @bottom <= gap_between_rims
+    and @top - other.bottom <= gap_between_rims
 }
 
 fn Bounds.is_far_from(self, disc: Disc) -> Bool {

@@ -3,7 +3,7 @@
 import shading { Vec2 }
 import ../bakery/outline
 import ../bakery/shape { Handle, Pose, Shape }
-import ./clearance { Disc, Point, Rim, clears, is_clear }
+import ./clearance { Bounds, Disc, Point, Rim, clears, is_clear }
 import ./roster { LoadId, Roster }
 import ./sweep
 
@@ -16,8 +16,9 @@ pub type Load {
   pub readonly shape: Frozen<Shape>,
   pub readonly pose: Pose,
   pub readonly rim: Rim,
+  bounds: Bounds,
 }
-  claim @rim == rim_at(@shape, @pose)
+  claim @rim == rim_at(@shape, @pose) and @bounds.has_all(@rim)
   claim clearance.has_short_edges(@rim) and clearance.is_on_slab(@rim)
 
 pub fn rim_at(shape: Shape, pose: Pose) -> Rim {
@@ -48,6 +49,12 @@ pub type Yard {
   claim every load in @loads {
     every obstacle in @obstacles { is_clear(load.rim, obstacle.discs) }
   }
+  // Nor does it touch another load's.
+  claim every one in @loads {
+    every other in @loads {
+      one.id == other.id or clearance.are_apart(one.rim, other.rim)
+    }
+  }
   // A crew is counted by its load's id, so no two loads share one.
   claim every later in 0..@loads.size {
     every earlier in 0..later { @loads[earlier].id != @loads[later].id }
@@ -60,10 +67,12 @@ pub fn Yard.new() -> Yard {
   Yard {}
 }
 
-fn Yard.has_room_for(self, rim: [Point]) -> Bool {
+fn Yard.has_room_for(self, id: LoadId, rim: [Point]) -> Bool {
+  bounds = Bounds.around(rim)
   clearance.has_short_edges(rim)
     and clearance.is_on_slab(rim)
     and @obstacles.all(obstacle => clears(rim, obstacle.discs))
+    and @loads.all(load => load.id == id or clearance.stays_off(rim, bounds, load.rim, load.bounds))
 }
 
 // ## Loads
@@ -75,7 +84,9 @@ pub fn Yard.carry(edit self, which: Size, pose: Pose, roster: Roster) -> Bool {
   spec wanted = rim_at(before.shape, pose)
   spec has_quorum = before.crew_size(roster) >= before.shape.quorum
   claim result
-    == (has_quorum and clearance.is_short_stride(before.rim, wanted) and old @has_room_for(wanted))
+    == (has_quorum
+      and clearance.is_short_stride(before.rim, wanted)
+      and old @has_room_for(before.id, wanted))
   claim if result { identical(@loads[which].pose, pose) } else { identical(self, old self) }
   claim @loads[which].id == before.id and identical(@loads[which].shape, before.shape)
   claim @loads.size == old @loads.size and identical(@obstacles, old @obstacles)
@@ -96,16 +107,20 @@ pub fn Yard.carry(edit self, which: Size, pose: Pose, roster: Roster) -> Bool {
 
   if @loads[which].crew_size(roster) < @loads[which].shape.quorum { return false }
   rim = rim_at(@loads[which].shape, pose)
-  if not (clearance.is_short_stride(@loads[which].rim, rim) and @has_room_for(rim)) { return false }
-  @loads[which] = Load { ..@loads[which], pose, rim }
+  if not (clearance.is_short_stride(@loads[which].rim, rim)
+      and @has_room_for(@loads[which].id, rim)) {
+    return false
+  }
+
+  @loads[which] = Load { ..@loads[which], pose, rim, bounds: Bounds.around(rim) }
   true
 }
 
-// A new load may neither touch an obstacle nor cover one.
+// A new load may not touch anything, or cover an obstacle.
 pub fn Yard.can_drop(self, shape: Frozen<Shape>, pose: Pose) -> Bool {
   rim = rim_at(shape, pose)
-  if not @has_room_for(rim) { return false }
-  load = Load { id: @next_id, shape, pose, rim }
+  if not @has_room_for(@next_id, rim) { return false }
+  load = Load { id: @next_id, shape, pose, rim, bounds: Bounds.around(rim) }
   not @obstacles.any(obstacle => is_under(obstacle, load))
 }
 
@@ -125,7 +140,8 @@ pub fn Yard.drop(edit self, shape: Frozen<Shape>, pose: Pose) -> LoadId? {
   claim identical(@obstacles, old @obstacles)
 
   if not @can_drop(shape, pose) { return none }
-  @loads.push(Load { id: @next_id, shape, pose, rim: rim_at(shape, pose) })
+  rim = rim_at(shape, pose)
+  @loads.push(Load { id: @next_id, shape, pose, rim, bounds: Bounds.around(rim) })
   @next_id += 1
   @next_id - 1
 }

@@ -55,6 +55,16 @@ test "a load stops short of a wall, and can't jump it" {
   expect not yard.carry(0, at(90), crew_of(10, 0))
 }
 
+test "a load can't be pushed or dropped against another, but can be carried away from it" {
+  var yard = Yard()
+  expect yard.drop(square(), at(50)) == 0
+  expect yard.drop(square(), at(each(60, 75.4))) is none
+  expect yard.drop(square(), at(76)) == 1
+  expect yard.carry(0, at(50.4), crew_of(10, 0))
+  expect not yard.carry(0, at(50.6), crew_of(10, 0))
+  expect yard.carry(0, at(50), crew_of(10, 0))
+}
+
 test "a load can't be dropped on a post, around one, or over the edge of the slab" {
   var yard = Yard()
   expect yard.build(post(100))
