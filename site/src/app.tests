@@ -1,6 +1,7 @@
 // These open the page on a GPU and look at its picture. Places are in millimeters on the slab.
 import shading { Vec2 }
 import test_tabs { BrowserTab, becomes_true, css, open_tab, wait }
+import ./bakery/outline
 import ./colony/haul { Mood }
 import ./colony/world { World }
 import ./looking {
@@ -52,14 +53,26 @@ test "the first screen has crackers, ants and glowing newcomers where the world 
     }
 
     if twin.roster.holds[id] is some(hold) and hold.memory > 60 and hold.recall() is some(way) {
-      leaders.push(ant.at - ant.heading * 1.3)
+      tail = ant.at - ant.heading * 1.3
+      if not is_under_an_arrow(tail, twin) { leaders.push(tail) }
       arrows.push(ant.at + way * 11.5)
     }
   }
 
   expect walkers[..60].count(at => is_ant(color_under(tab, at))) > 45
+  expect leaders.size >= 5
   expect leaders.count(at => is_glowing(color_under(tab, at))) > leaders.size * 7 / 10
   expect arrows.count(at => is_glowing(color_under(tab, at))) > arrows.size * 7 / 10
+}
+
+// Arrows are drawn over the ants, and have dark edges.
+fn is_under_an_arrow(at: Vec2, twin: World) -> Bool {
+  for id, ant in twin.ants {
+    way = twin.roster.holds[id]?.recall() else continue
+    if outline.distance_to_edge(at, ant.at + way * 3, ant.at + way * 12) < 1 { return true }
+  }
+
+  false
 }
 
 test "a load that's led leaves yellow outlines where it has been" {

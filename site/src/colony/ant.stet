@@ -3,6 +3,7 @@ import shading { Vec2, direction, sin, smoothstep }
 import ../bakery/shape { Handle }
 import ../rules/roster { Ticks }
 import ./field { Field }
+import ./slab
 import ./ticks { tick_seconds, ticks_in }
 
 // In millimeters a second.
@@ -14,15 +15,20 @@ pub type Errand = indoors | scouting | answering | roaming | homing | delivering
 
 // The ant moves on to another errand, or lets go of its grip, when its `patience` runs out.
 // `quirk` is from 0 to 1, and keeps ants from acting alike. `walked` drives the legs.
-pub data Ant {
-  at: Vec2,
-  heading: Vec2,
-  quirk: F32,
-  errand: Errand = :indoors,
-  patience: Ticks = 0,
-  lean: Vec2 = Vec2.zero(),
-  walked: F32 = 0,
+pub type Ant {
+  pub readonly at: Vec2,
+  pub heading: Vec2,
+  pub quirk: F32,
+  pub errand: Errand = :indoors,
+  pub patience: Ticks = 0,
+  pub lean: Vec2 = Vec2.zero(),
+  pub walked: F32 = 0,
 }
+  // No ant ever leaves the slab.
+  claim slab.has(@at)
+
+// It starts out in the nest.
+pub fn Ant.new(heading: Vec2, quirk: F32) -> Ant { Ant { at: slab.nest, heading, quirk } }
 
 pub fn Ant.begin(edit self, errand: Errand, seconds: F32) {
   (@errand, @patience) = (errand, ticks_in(seconds))
@@ -33,8 +39,11 @@ pub fn Ant.whim(self, time: F32) -> F32 {
   sin(time * (1.1 + @quirk) + @quirk * 400) * 0.6 + sin(time * (3.7 - @quirk) + @quirk * 900) * 0.4
 }
 
-// Turns toward `wish` with a wobble, and takes a step that stays out of the obstacles.
-pub fn Ant.walk(edit self, wish: Vec2, room: Field, time: F32) {
+// Gives way to a nudge, turns toward `wish` with a wobble, and takes a step that stays out of the
+// obstacles.
+pub fn Ant.walk(edit self, wish: Vec2, nudge: Vec2, room: Field, time: F32) {
+  start = @at
+  @shift_to(@at + nudge)
   away = room.uphill(@at) * (smoothstep(3, 0.5, room.at(@at)) * 1.3)
   wanted = wish.rotate(direction(@whim(time * 1.6) * 0.55)) + away
   @turn_toward(wanted, 0.12)
@@ -50,7 +59,10 @@ pub fn Ant.walk(edit self, wish: Vec2, room: Field, time: F32) {
   @step_to(
     @at + @heading * (walking_speed * (0.8 + @quirk * 0.4) * dawdle * caution * tick_seconds)
   )
-  @at += room.uphill(@at) * (0.8 - room.at(@at)).clamp(0, 1)
+  @shift_to(@at + room.uphill(@at) * (0.8 - room.at(@at)).clamp(0, 1))
+
+  // In a crevice, the way out of one obstacle may lead into another.
+  if room.at(@at) < 0 and room.at(@at) < room.at(start) { @at = start }
 }
 
 // Keeps its jaws on the handle as the load moves. Its body swings out the way that it pulls, and
@@ -69,5 +81,7 @@ fn Ant.turn_toward(edit self, wanted: Vec2, share: F32) {
 // The legs repeat every few millimeters, so the count can wrap before it loses its precision.
 fn Ant.step_to(edit self, to: Vec2) {
   @walked = shading.modulo(@walked + (to - @at).length(), 1200)
-  @at = to
+  @shift_to(to)
 }
+
+pub fn Ant.shift_to(edit self, to: Vec2) { @at = slab.nearest_place(to) }

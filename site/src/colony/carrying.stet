@@ -114,7 +114,15 @@ fn move(edit world: World, which: Size, tugs: [Tug]) -> Motion {
   Motion {}
 }
 
+// A carrier may have been dragged into a wall. It climbs back to its grip before it lets go, so
+// that it can't come out on the far side.
 pub fn let_go(edit world: World, id: AntId) {
+  if world.room.at(world.ants[id].at) < 0 and world.roster.holds[id]?.grip is some(grip) {
+    load = world.yard.loads.first_where(load => load.id == grip.load)
+      else panic("a crew lets go before its load is removed")
+    world.ants[id].shift_to(load.handle(grip.place).at)
+  }
+
   world.roster.let_go(id)
   world.ants[id].begin(:roaming, world.dice.between(2, 5))
 }

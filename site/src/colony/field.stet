@@ -77,6 +77,23 @@ fn Field.make_way_for(edit self, disc: Disc) {
   }
 }
 
+// The nearest place that still has room, of those that an ant could have walked to before.
+pub fn way_out(from: Vec2, before: Field, after: Field) -> Vec2? {
+  var queue = Deque<Int>(), is_seen = List.filled(columns * rows, false)
+  (corner, _) = corner_before(from)
+  for k in [corner, corner + 1, corner + columns, corner + columns + 1] { queue.push_back(k) }
+
+  // The slab's border has no room, so the search stops there.
+  while queue.pop_front() is some(k) {
+    if is_seen[k] or before.values[k] <= 0 { continue }
+    if after.values[k] > 0 { return place_of(k) }
+    is_seen[k] = true
+    for next in [k - 1, k + 1, k - columns, k + columns] { queue.push_back(next) }
+  }
+
+  none
+}
+
 // ## Walks
 
 // How far one ant has to walk from each place to the nearest goal. The lengths spread outward from

@@ -24,8 +24,7 @@ pub fn step(edit world: World) {
     }
 
     if world.roster.holds[id] is none and world.ants[id].errand != :indoors {
-      world.ants[id].at += nudge
-      walk(edit world, id)
+      walk(edit world, id, nudge)
     }
   }
 }
@@ -59,7 +58,7 @@ fn change_errand(edit world: World, id: AntId) {
   }
 }
 
-fn walk(edit world: World, id: AntId) {
+fn walk(edit world: World, id: AntId, nudge: Vec2) {
   var wish = wish_of(world.ants[id], world)
   if world.ants[id].errand is :scouting | :answering
       and nearest_vacancy(world, world.ants[id].at) is some(vacancy) {
@@ -70,7 +69,7 @@ fn walk(edit world: World, id: AntId) {
 
   time = world.time()
   edit ant = world.ants[id]
-  ant.walk(wish, world.room, time)
+  ant.walk(wish, nudge, world.room, time)
   if ant.errand is :homing | :delivering and (ant.at - slab.nest).length() < 1.5 {
     ant.begin(:indoors, world.dice.between(0.5, 3))
   }

@@ -1,7 +1,10 @@
 import shading { vec2 }
 
 fn scout(x: F32, y: F32) -> Ant {
-  Ant { at: vec2(x, y), heading: vec2(1, 0), quirk: 0, errand: :scouting }
+  var walker = Ant(vec2(1, 0), 0)
+  walker.shift_to(vec2(x, y))
+  walker.errand = :scouting
+  walker
 }
 
 test "ants that touch are pushed apart, and others are left alone" {

@@ -2,8 +2,11 @@
 // themselves, and don't ask the yard or the roster whether all is well.
 import shading { Vec2, vec2 }
 import ../bakery/outline
+import ../bakery/recipes { Recipe }
+import ../bakery/shape { Pose }
 import ../rules/roster { Grip }
 import ../rules/yard { Load }
+import ./carrying
 import ./dice { Dice }
 import ./scenes { Scene }
 import ./tools { Stroke, Tool }
@@ -14,6 +17,7 @@ fn run_checked(edit world: World, seconds: Int) {
   for _ in 0..seconds {
     for _ in 0..60 { step_checked(edit world) }
     expect_one_ant_to_a_grip(world)
+    expect_ants_on_open_ground(world)
     for load in world.yard.loads { expect_nothing_in_the_way(load, world) }
   }
 }
@@ -42,6 +46,21 @@ fn expect_one_ant_to_a_grip(world: World) {
     load =
       world.yard.loads.first_where(load => load.id == grip.load) else panic("its load has gone")
     expect (world.ants[id].at - load.handle(grip.place).at).length() < 3.5
+  }
+}
+
+// Ants go by a coarse map, so one may brush half a millimeter into a wall.
+fn expect_ants_on_open_ground(world: World) {
+  discs = world.yard.obstacles
+    .flat_map(obstacle => obstacle.discs)
+    .map(disc => (disc.center.in_mm(), disc.radius_in_mm() - 0.5))
+  for id, ant in world.ants {
+    expect 0 <= ant.at.x <= 320 and 0 <= ant.at.y <= 190
+    if world.roster.holds[id] is not none { continue }
+    expect discs.all(
+      ((center, radius)) => (ant.at.x - center.x).abs() > radius
+        or (ant.at - center).length() > radius
+    )
   }
 }
 
@@ -78,6 +97,7 @@ test "the rules hold whatever the viewer draws" (scrawls: Scrawls) {
   for scrawl in scrawls {
     path = ([scrawl.first] + scrawl.rest).map(place_of)
     tools.apply(edit world, Stroke { tool: scrawl.tool, path }) catch _ {}
+    expect_ants_on_open_ground(world)
     run_checked(edit world, 1)
   }
 }
@@ -113,4 +133,59 @@ test "jagged crackers that are gnawed up behind a slanting wall stay apart" {
 
   run_checked(edit world, 110)
   expect world.yard.loads.size > 10 and world.delivered == 0
+}
+
+test "a wall along any edge throws no ant off the slab" {
+  set_time_limit(3m)
+  var world = World.under_way(:bare, 1)
+  run_checked(edit world, 5)
+  path = each(
+    [vec2(10, 188), vec2(310, 188)],
+    [vec2(10, 2), vec2(310, 2)],
+    [vec2(2, 10), vec2(2, 180)],
+    [vec2(318, 10), vec2(318, 180)],
+  )
+  tools.apply(edit world, Stroke { tool: :wall, path })
+  run_checked(edit world, 14)
+}
+
+test "ants that a pebble lands on come out beside it, and on their own side of a wall" {
+  var world = World.under_way(:bare, 1)
+  tools.apply(edit world, Stroke { tool: :wall, path: [vec2(100, -5), vec2(100, 195)] })
+  before = world.ants.map(ant => ant.at)
+  expect before.count(at => (at - vec2(84, 95)).length() < 20) >= 5
+
+  tools.apply(edit world, Stroke { tool: :pebble, path: [vec2(84, 95), vec2(84, 115)] })
+  expect_ants_on_open_ground(world)
+  for id, ant in world.ants {
+    expect (ant.at.x < 100) == (before[id].x < 100) and (ant.at - before[id]).length() < 30
+    expect ant.at == before[id] or (before[id] - vec2(84, 95)).length() < 30
+  }
+}
+
+test "an ant whose whole pen is bricked up turns up in the nest" {
+  var world = World.under_way(:bare, 1)
+  tools.apply(edit world, Stroke { tool: :wall, path: [vec2(6, -5), vec2(6, 195)] })
+  world.ants[0].shift_to(vec2(2, 95))
+  tools.apply(edit world, Stroke { tool: :wall, path: [vec2(2, -5), vec2(2, 195)] })
+  expect world.ants[0].at == vec2(288, 95) and world.ants[0].errand == :indoors
+}
+
+// The wall is tried at each offset from the lines of the ants' map, which are 2 mm apart.
+test "a carrier that lets go while it's pressed into a wall comes out on the side of its load" {
+  set_time_limit(3m)
+  var world = World(:bare, 1)
+  x = 100 + F32(each(0..40)) / 20
+  tools.apply(edit world, Stroke { tool: :wall, path: [vec2(x, -5), vec2(x, 195)] })
+  square = Recipe.square.bake()
+  half_width = square.points.map(point => point.x).max() else 0
+  expect world.add_load(Frozen.of(square), Pose { center: vec2(x - 2.81 - half_width, 95) }) == 0
+  for id in 0..square.handles.size {
+    expect world.roster.take_hold(id, Grip { load: 0, place: id }, vec2(1, 0), 0)
+    world.ants[id].shift_to(world.yard.loads[0].handle(id).stance())
+    carrying.let_go(edit world, id)
+  }
+
+  run_checked(edit world, 1)
+  expect world.ants[..square.handles.size].all(ant => ant.at.x < x)
 }

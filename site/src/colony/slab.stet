@@ -42,3 +42,17 @@ pub fn distance_to(disc: Disc, at: Vec2) -> F32 {
 
 // This is negative off the slab.
 pub fn distance_to_edge(at: Vec2) -> F32 { min(min(at.x, size.x - at.x), min(at.y, size.y - at.y)) }
+
+pub fn has(at: Vec2) -> Bool { 0 <= at.x <= size.x and 0 <= at.y <= size.y }
+
+pub fn nearest_place(at: Vec2) -> Vec2 {
+  claim has(result)
+  claim if has(at) { identical(result, at) }
+
+  vec2(kept_within(at.x, size.x), kept_within(at.y, size.y))
+}
+
+// Unlike `clamp`, this doesn't let a NaN through.
+fn kept_within(x: F32, most: F32) -> F32 {
+  if x > most { most } else if x >= 0 { x } else { 0 }
+}

@@ -43,7 +43,7 @@ pub data World {
 pub fn World.new(scene: Scene, seed: Int) -> World {
   var dice = Dice(seed), ants = List<Ant>()
   for _ in 0..population {
-    var newborn = Ant { at: slab.nest, heading: dice.heading(), quirk: dice.between(0, 1) }
+    var newborn = Ant(dice.heading(), dice.between(0, 1))
     newborn.begin(:indoors, dice.between(0, 8))
     ants.push(newborn)
   }
@@ -65,7 +65,10 @@ pub fn World.under_way(
   world.memory_seconds = memory_seconds
   for edit ant in world.ants {
     at = vec2(world.dice.between(0, slab.size.x), world.dice.between(0, slab.size.y))
-    if world.room.at(at) > 1 { (ant.at, ant.errand) = (at, :scouting) }
+    if world.room.at(at) > 1 {
+      ant.shift_to(at)
+      ant.errand = :scouting
+    }
   }
 
   for _ in 0..scene.crackers { dropping.drop_by_chance(edit world) }
@@ -107,11 +110,28 @@ fn World.keep_records(edit self) {
 
 // Call this after changing the obstacles.
 pub fn World.survey(edit self) {
-  @room = field.room_among(@yard.obstacles)
+  room_before = replace(edit @room, field.room_among(@yard.obstacles))
+  @dig_out_ants(room_before)
   @home = field.walks_to([Goal { at: slab.nest }], @room)
 
   // A record that was set on the old map would be unfair on the new one.
   for load in @yard.loads { @hauls[load.id].record = @home.at(load.pose.center) }
+}
+
+// A free ant that has been built over comes out on open ground that it could have walked to. If
+// there's none left, it burrows home.
+fn World.dig_out_ants(edit self, room_before: Field) {
+  for id, edit ant in @ants {
+    is_built_over = @room.at(ant.at) < min(room_before.at(ant.at), 0)
+    if not is_built_over or @roster.holds[id] is not none { continue }
+
+    if field.way_out(ant.at, room_before, @room) is some(place) {
+      ant.shift_to(place)
+    } else {
+      ant.shift_to(slab.nest)
+      ant.begin(:indoors, 3)
+    }
+  }
 }
 
 pub fn World.add_load(edit self, shape: Frozen<Shape>, pose: Pose) -> LoadId? {
@@ -121,9 +141,8 @@ pub fn World.add_load(edit self, shape: Frozen<Shape>, pose: Pose) -> LoadId? {
 }
 
 pub fn World.remove_load(edit self, which: Size) {
-  id = @yard.remove_load(which).id
-  _ = @hauls.swap_remove(id)
-  for carrier in @crew_of(id) { carrying.let_go(edit self, carrier) }
+  for carrier in @crew_of(@yard.loads[which].id) { carrying.let_go(edit self, carrier) }
+  _ = @hauls.swap_remove(@yard.remove_load(which).id)
 }
 
 pub fn World.crew_of(self, load: LoadId) -> List<AntId> {
