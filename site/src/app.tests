@@ -6,8 +6,8 @@ import ./colony/haul { Mood }
 import ./colony/world { World }
 import ./looking {
   begin_stroke, color_at, color_under, count_around, is_ant, is_black, is_blue_chalk, is_brick,
-  is_cracker, is_glowing, is_moss, is_pebble, is_pink_chalk, is_slate, is_soil, is_yellow_chalk,
-  look, open_page, pixel_of, point_at, use_tool,
+  is_cracker, is_glowing, is_green_chalk, is_moss, is_pebble, is_pink_chalk, is_slate, is_soil,
+  is_yellow_chalk, look, open_page, pixel_of, point_at, use_tool,
 }
 
 with test_tabs
@@ -244,6 +244,30 @@ test "with no memory the chalk is blue and pink, and it's all still there after 
   expect lost.count(at => is_blue_chalk(color_under(tab, at))) > lost.size / 2
   expect arguing.count(at => is_pink_chalk(color_under(tab, at))) > arguing.size / 2
   expect_crackers(tab, twin)
+}
+
+test "a crew that finds a way on after being stuck leaves green chalk" {
+  set_time_limit(5m)
+  tab = open_page()
+  tab.click("Pause")
+  tab.click("Pebble garden")
+  tab.click("The trap")
+  wait(50ms)
+
+  var twin = World.under_way(:trap, 4)
+  for _ in 0..12 * 60 { twin.step() }
+  led = chalk_of(twin, :led)
+  found =
+    chalk_of(twin, :discovering).filter(at => twin.ants.all(ant => (ant.at - at).length() > 3))
+  expect found.size >= 10
+
+  tab.click("Fast forward")
+  tab.click("Play")
+  wait(3s)
+  tab.click("Pause")
+  look(tab)
+  expect found.count(at => is_green_chalk(color_under(tab, at))) > found.size / 2
+  expect not led[..100].any(at => is_green_chalk(color_under(tab, at)))
 }
 
 // Some places on the outlines that were left in one mood, other than those under a cracker.

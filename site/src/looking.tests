@@ -55,6 +55,7 @@ pub fn is_glowing(c: TestColor) -> Bool { c.r > 225 and c.g > 200 and c.r > c.b 
 pub fn is_yellow_chalk(c: TestColor) -> Bool { c.r > c.b and c.g > c.b and c.r < c.g + 30 }
 pub fn is_blue_chalk(c: TestColor) -> Bool { c.b > 130 and c.b > c.g + 20 and c.g > c.r + 20 }
 pub fn is_pink_chalk(c: TestColor) -> Bool { c.r > c.g + 25 and c.b > c.g + 10 }
+pub fn is_green_chalk(c: TestColor) -> Bool { c.g > 90 and c.g > c.r + 20 and c.g > c.b + 5 }
 pub fn is_pebble(c: TestColor) -> Bool { min(c.r, c.b) > 120 and (c.r - c.b).abs() < 35 }
 
 pub fn color_under(tab: BrowserTab, at: Vec2) -> TestColor { color_at(tab, F64(at.x), F64(at.y)) }

@@ -33,3 +33,23 @@ test "a crew waits, is led, gets lost, argues, and then makes a discovery" {
   haul.review(load, crew, 160)
   expect haul.mood == :discovering
 }
+
+test "progress is a discovery only after seven seconds without any, and then for two seconds" {
+  var solids = yard.Yard(), crew = Roster(20)
+  _ = solids.drop(Frozen.of(Recipe.square.bake()), Pose { center: vec2(50, 50) })
+  for ant in 0..20 {
+    _ = crew.take_hold(ant, Grip { load: 0, place: ant }, east, 0)
+  }
+
+  load = solids.loads[0]
+  var haul = Haul(load), green_ticks = 0
+
+  (stall, wanted) = each((7 * 60, 0), (7 * 60 + 1, 2 * 60))
+  for _ in 0..stall { haul.review(load, crew, 200) }
+  for _ in 0..5 * 60 {
+    haul.review(load, crew, 180)
+    if haul.mood == :discovering { green_ticks += 1 }
+  }
+
+  expect green_ticks == wanted
+}
