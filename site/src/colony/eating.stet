@@ -19,6 +19,12 @@ const smallest_to_break = 270
 pub data Meal { load: Load, flavor: Int, began: Ticks }
 
 pub fn step(edit world: World) {
+  // Crews may let go, but no hold changes in any other way.
+  claim world.roster.holds.size == old world.roster.holds.size
+  claim every id, before in old world.roster.holds {
+    world.roster.holds[id] is none or identical(world.roster.holds[id], before)
+  }
+
   now = world.tick
   world.meals.retain(meal => now - meal.began < meal_length)
   for which in reverse 0..world.yard.loads.size {

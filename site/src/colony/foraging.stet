@@ -14,7 +14,19 @@ import ./world { World }
 const sensing_range = 14
 
 pub fn step(edit world: World) {
+  // A carrier can't freshen its memory by letting go and taking hold again in one tick.
+  claim world.roster.holds.size == old world.roster.holds.size
+  claim every id, before in old world.roster.holds {
+    before is none or world.roster.holds[id] is none or identical(world.roster.holds[id], before)
+  }
+
   for id, nudge in jostling.nudges(world.ants) {
+    invariant world.roster.holds.size == old world.roster.holds.size
+    invariant every other, before in old world.roster.holds {
+      identical(world.roster.holds[other], before)
+        or (other < id and (before is none or world.roster.holds[other] is none))
+    }
+
     if world.ants[id].patience > 0 {
       world.ants[id].patience -= 1
     } else if world.roster.holds[id] is none {
@@ -59,6 +71,14 @@ fn change_errand(edit world: World, id: AntId) {
 }
 
 fn walk(edit world: World, id: AntId, nudge: Vec2) {
+  claim world.roster.holds.size == old world.roster.holds.size
+  claim every other, before in old world.roster.holds {
+    other == id or identical(world.roster.holds[other], before)
+  }
+
+  // An ant that has just left a load doesn't take hold.
+  claim if old world.ants[id].errand == :roaming { identical(world.roster, old world.roster) }
+
   var wish = wish_of(world.ants[id], world)
   if world.ants[id].errand is :scouting | :answering
       and nearest_vacancy(world, world.ants[id].at) is some(vacancy) {

@@ -86,6 +86,12 @@ pub fn World.step(edit self) {
   // Only the viewer can add, move or take away a wall or a pebble.
   claim identical(@yard.obstacles, old @yard.obstacles)
 
+  // A carrier that keeps hold loses a tick of its memory, and learns nothing new.
+  claim @roster.holds.size == old @roster.holds.size
+  claim every id, before in old @roster.holds {
+    before is none or @roster.holds[id] is none or roster.is_a_tick_older(before, @roster.holds[id])
+  }
+
   @tick += 1
   if @tick % ticks_a_second == 0 { @food = foraging.scent_of_food(self) }
   if @tick % (3 * ticks_a_second) == 1 { dropping.drop_by_chance(edit self) }

@@ -123,7 +123,7 @@ pub fn Roster.fade_memories(edit self) {
   }
 }
 
-spec fn is_a_tick_older(before: Hold?, after: Hold?) -> Bool {
+pub spec fn is_a_tick_older(before: Hold?, after: Hold?) -> Bool {
   earlier = before else return after is none
   later = after else return false
   later.memory == max(earlier.memory - 1, 0)
