@@ -25,6 +25,7 @@ pub fn step(edit world: World) {
 }
 
 fn pull_on(edit world: World, which: Size) -> List<Tug> {
+  // Nothing is added to a carrier's effort on its way to the load.
   claim every tug in result {
     is_from_a_carrier(tug, old world.yard.loads[which], old world)
   }

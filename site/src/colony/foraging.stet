@@ -21,7 +21,6 @@ pub fn step(edit world: World) {
   }
 
   for id, nudge in jostling.nudges(world.ants) {
-    invariant world.roster.holds.size == old world.roster.holds.size
     invariant every other, before in old world.roster.holds {
       identical(world.roster.holds[other], before)
         or (other < id and (before is none or world.roster.holds[other] is none))

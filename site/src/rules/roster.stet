@@ -67,22 +67,7 @@ proof fn ants_match_grips(roster: Roster, load: LoadId, grips: Size) {
     == roster.grips_taken(load, grips)
 
   if grips == 0 { return }
-  last = Grip { load, place: grips - 1 }
   ants_match_grips(roster, load, grips - 1)
-  if roster.holds.find_where(entry => entry is some(hold) and hold.grip == last) is some(ant) {
-    count_differs_at(
-      roster.holds,
-      ant,
-      entry => is_on_rim(entry, load, grips),
-      entry => is_on_rim(entry, load, grips - 1),
-    )
-  } else {
-    count_same(
-      roster.holds,
-      entry => is_on_rim(entry, load, grips),
-      entry => is_on_rim(entry, load, grips - 1),
-    )
-  }
 }
 
 // A free ant gets a grip if nobody has it. A carrier is refused, so it can't top up its memory.

@@ -99,10 +99,14 @@ proof fn chord_stays_out(a: Offset, b: Offset, part: Int, whole: Int, least: Int
   rest = whole - part
   stewart(a, b, part, whole)
 
-  // Both ends are far out, and the chord sags most at its middle.
+  // Both ends are far out.
   prove whole * rest * squared(a) >= whole * rest * least
-  prove whole * part * squared(b) >= whole * part * least
+    and whole * part * squared(b) >= whole * part * least
+
+  // A square is never negative.
   prove (rest - part) * (rest - part) >= 0
+
+  // So the chord sags most at its middle.
   prove 4 * part * rest * sag <= whole * whole * sag
 }
 
