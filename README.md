@@ -12,26 +12,31 @@
 - **Change how long memory lasts.** With none, crews wander. With a lot, they keep returning to a slit that only a single ant fits through.
 - **Choose one of six scenes,** pause, fast forward, zoom in, or point at a cracker to see how its crew is doing. `?` lists the keys.
 
-A crew that gets no nearer home for 70 seconds gnaws its cracker in two, or eats a small one where it lies.
+A crew that gets no nearer home for 70 seconds gnaws its cracker in two, or eats a small one where it lies. A free ant that you build over comes out on nearby ground that it could have walked to, or in the nest if there's none left.
 
 ## The rules
 
 | Rule | Proved | Only tested |
 |-|-|-|
-| Each grip holds at most one ant. | No two ants ever have the same grip. A free ant that asks for a free grip gets it, and nobody is pushed off. | That an ant stands at the grip that it holds, and lets go when the load is gone. |
-| An ant pulls toward home only while its own memory lasts. | While it remembers, an ant pulls the way that it knew when it took hold. After that its pull is just its lean, whatever it once knew. A tick shortens every memory, and a carrier can't renew its own without letting go. | That the world passes every tick on to the memories, that the remembered way leads home, and that the lean follows the load's motion and owes nothing to where the nest is. |
-| A load moves only if enough ants hold it. | A move is refused unless the load has its quorum, which is never less than two. With its quorum, a short move that has room is made. | That the quorum suits the cracker's size, and that the rim has enough grips for it. |
-| A load never passes through a wall. | Each point of a load's rim stays on the slab, and 0.4 mm clear of every wall and pebble, whatever is moved, dropped or built. The points are at most 2 mm apart, and go at most 1 mm in a move. Given those limits, no part of the rim is ever inside a wall, between points or partway through a straight move. | That no pebble or wall ends up wholly under a cracker, and that the halves of a broken one stay on their side of a wall. |
+| Each grip holds at most one ant. | No two ants ever have the same grip. A free ant that asks for a free grip gets it, and nobody is pushed off. | That an ant asks only for a grip that exists, stands at the one that it holds, and lets go when the load is gone. |
+| An ant pulls toward home only while its own memory lasts. | Every pull on a load is one of its carriers'. While it remembers, an ant pulls the way that it knew when it took hold. After that it pulls just the same wherever it is and whatever it once knew, given its lean and the motion that it feels. Each tick of the world shortens a carrier's memory, and it can't renew that without letting go. | That the remembered way leads home. That the nest gets no say through the stored lean or the load's motion, that forgetful crews favor no direction, and that they keep up the motion that they feel. |
+| A load moves only if enough ants hold it. | A move is refused unless the load has its quorum, which is never less than two. What's counted is the grips on its own rim that are held. No two loads share an id, and an id is never used again. When the crews take their turn, a load that's short of ants stays put. With its quorum, a short move that has room is made. | That nothing else in a tick moves a load, that the quorum suits the cracker's size, and that the rim has enough grips for it. |
+| A load never passes through a wall. | Each point of a load's rim stays on the slab, and 0.4 mm clear of every wall and pebble, whatever is moved, dropped or built. In every move that's made, no part of the rim touches one, even between its points or partway through. A move is at most 1 mm, and each point is taken to go straight. | That no pebble or wall ends up wholly under a cracker, and that the halves of a broken one stay on their side of a wall. |
+| Walls and pebbles stay where they're put. | No tick changes them, and a stroke for a cracker, a wall or a pebble takes nothing away. Building adds just the one obstacle, and demolishing removes just the one. | Which parts a door or the eraser takes, and where a new wall is left out. |
+| Crackers don't overlap. | The points of any two rims stay over 1.5 mm apart, and those along one rim are at most 2 mm apart. | That neither lies over any of the other, including the halves of a broken one. |
+| Ants stay on the slab, and out of walls. | No ant is ever off the slab. | That a free ant doesn't cross a wall or get over 0.5 mm into one, and what becomes of one that's built over. A carrier's body can be dragged into a wall. |
 
-It's also only tested that crackers don't overlap, that free ants don't cross walls, and that crackers get home. Nothing about the picture is proved. Page tests look in it for the slab, the nest, walls, doors, pebbles, crackers, ants, arrows and three of the chalk's colors. None looks for green chalk or the morsels that ants take indoors. It has only been run on a software GPU, so its frame rate on a real one isn't known.
+The proofs say nothing of a call that panics, and indexes and sums are checked at run time. It's only tested that crackers get home, and when a crew counts as having found a way.
+
+Nothing about the picture is proved. Page tests look in it for the slab, the nest, walls, doors, pebbles, crackers, ants, arrows and the four colors of chalk. None looks for the morsels that ants take indoors. It has only been run on a software GPU, so its frame rate on a real one isn't known.
 
 ## The code
 
 It's in site/src. Start with colony/world.stet.
 
-- **rules/** has what's proved. The roster owns the grips and the memories, and the yard owns everything solid. Other code can only propose changes to them.
+- **rules/** has most of what's proved. The roster owns the grips and the memories, and the yard owns everything solid. Other code can only propose changes to them.
 - **bakery/** turns a stroke into a cracker.
-- **colony/** is the simulation, which runs on the CPU.
+- **colony/** is the simulation, which runs on the CPU. Its claims are about a whole tick, a stroke, a carrier's pull and where an ant can be.
 - **picture/** has the shaders. There are no images or meshes.
 - **page/** has the controls and the frame loop.
 
