@@ -9,6 +9,14 @@ test "a loop that's nearly closed comes out filled, and a U stays open" {
   expect outline.encloses(bake(u[..] + [vec2(12, 0)]), vec2(15, 15))
 }
 
+test "a tall U and a W stay open too" {
+  u = [vec2(0, 0), vec2(0, 60), vec2(22, 60), vec2(22, 0)]
+  expect not outline.encloses(bake(u), vec2(11, 30))
+
+  w = [vec2(0, 0), vec2(10, 60), vec2(20, 0), vec2(30, 60), vec2(40, 0)]
+  expect not outline.encloses(bake(w), vec2(10, 10))
+}
+
 test "a drawing as wide as the slab is scaled down about its middle" {
   (low, high) = corners_of(bake([vec2(0, 50), vec2(320, 50)]))
   expect low.x.is_near(125.5, 1) and high.x.is_near(194.5, 1)
