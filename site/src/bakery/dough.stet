@@ -22,9 +22,24 @@ pub fn bake(stroke: [Vec2]) -> List<Vec2> {
 }
 
 fn joined_if_nearly_closed(take stroke: List<Vec2>) -> List<Vec2> {
-  gap = (stroke[stroke.size - 1] - stroke[0]).length()
-  if gap < outline.length(stroke) * 0.17 { stroke.push(stroke[0]) }
+  if is_nearly_closed(stroke) { stroke.push(stroke[0]) }
   stroke
+}
+
+// A stroke that winds a lot always has a gap that's short for its length. But a U's ends are as far
+// apart as the drawing is wide, and a spiral's have its middle between them.
+fn is_nearly_closed(stroke: [Vec2]) -> Bool {
+  (start, end) = (stroke[0], stroke[stroke.size - 1])
+  gap = (end - start).length()
+  across = (end - start).normalize_or_zero()
+  (low, high) = corners_of(stroke.map(point => vec2(across.dot(point), across.cross(point))))
+
+  // A sloppy loop's own ends may stray into the gap, so they're left out.
+  line = outline.resample(stroke, cell_size)
+  middle = line[line.size / 5..line.size * 4 / 5]
+  gap < outline.length(stroke) * 0.17
+    and gap < (high.x - low.x) / 2
+    and not outline.passes_between(middle, start, end)
 }
 
 fn shrunk_to_fit(stroke: [Vec2]) -> List<Vec2> {

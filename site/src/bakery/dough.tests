@@ -45,7 +45,9 @@ test "an open stroke gets dough only where it was drawn, however it winds" (
 ) {
   stroke = open_stroke(figure, length, width).map(at => at.rotate(direction(part_of(0, tau, turn))))
   (baked, line) = (bake(stroke), outline.resample(stroke, 0.5))
-  expect baked.all(point => line.any(at => (at - point).length() < 3.5))
+
+  // The dough spreads 2.5 mm to each side, and about 1 mm more where it rounds an inside corner.
+  expect baked.all(point => line.any(at => (at - point).length() < 4))
   expect outline.signed_area(baked) < (outline.length(stroke) + 6) * 6
 }
 
@@ -60,6 +62,12 @@ test "a loop is filled, whether the hand stops short or goes too far" (
   })
 
   expect outline.encloses(bake(oval), vec2(0, 0))
+}
+
+test "so is one that goes past its start without touching it" {
+  (sweep, drift) = (F32(each(102..=113)) / 100, F32(each(6, 8)))
+  ring = List.filled_by(60, k => direction(F32(k) / 59 * sweep * tau) * (22 + F32(k) / 59 * drift))
+  expect outline.encloses(bake(ring), vec2(0, 0))
 }
 
 test "a drawing as wide as the slab is scaled down about its middle" {

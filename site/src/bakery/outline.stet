@@ -34,6 +34,19 @@ pub fn crosses_to_the_right(at: Vec2, a: Vec2, b: Vec2) -> Bool {
   (a.y > at.y) != (b.y > at.y) and ((b - a).cross(at - a) > 0) == (b.y > a.y)
 }
 
+// Whether a path crosses the straight line from a to b, other than at a or b.
+pub fn passes_between(path: [Vec2], a: Vec2, b: Vec2) -> Bool {
+  for k in 1..path.size {
+    (from, to) = (path[k - 1], path[k])
+    changes_side = ((b - a).cross(from - a) > 0) != ((b - a).cross(to - a) > 0)
+    if changes_side and (to - from).cross(a - from) * (to - from).cross(b - from) < 0 {
+      return true
+    }
+  }
+
+  false
+}
+
 pub fn distance_to_edge(at: Vec2, a: Vec2, b: Vec2) -> F32 {
   along = saturate((at - a).dot(b - a) / max((b - a).length_squared(), 1e-9))
   (a.mix(b, along) - at).length()

@@ -16,3 +16,10 @@ test "a path is resampled evenly, even if it repeats a point or goes nowhere" {
   expect resample([vec2(3, 3), vec2(3, 3)], 1) == [vec2(3, 3)]
   expect resample([], 1).is_empty()
 }
+
+test "a path passes between two places even by a corner that's in line with them" {
+  (a, b) = (vec2(0, 0), vec2(10, 0))
+  expect passes_between([vec2(5, -3), vec2(5, 0), vec2(5, 3)], a, b)
+  expect not passes_between([vec2(12, -3), vec2(12, 3)], a, b)
+  expect not passes_between([a, vec2(5, each(-3, 3)), b], a, b)
+}
