@@ -1,5 +1,9 @@
 import shading { direction, vec2 }
+import ../bakery/dough
 import ../bakery/recipes { Recipe }
+import ../bakery/shape { Shape }
+import ../bakery/outline
+import ./dice { Dice }
 import ./tools { Stroke }
 
 test "a cracker that can't get out of a pen is broken up, and leaves through the slit in morsels" {
@@ -35,4 +39,51 @@ test "a C that's hooked around a walled-in nest isn't home" {
   for _ in 0..40 * ticks_a_second { world.step() }
   expect world.delivered == 0
   expect (world.yard.loads[0].pose.center - slab.nest).length() < 20
+}
+
+type Fence = sealed | with_a_slit | of_pebbles
+
+// Whether the slab's one load would count as home, if it had its crew.
+fn counts_as_home(take world: World) -> Bool {
+  world.hauls[0].mood = :led
+  step(edit world)
+  world.delivered == 1
+}
+
+test "a cracker that curls around the nest is home only if no fence is between them" (
+  seed: u8,
+  fence: Fence,
+) {
+  var world = World(:bare, 1), dice = Dice(seed)
+  (start, sweep, radius) = (dice.between(0, 7), dice.between(4, 5), dice.between(27.5, 28.5))
+  curl =
+    dough.bake(List.filled_by(41, k => slab.nest + direction(start + F32(k) / 40 * sweep) * radius))
+  expect world.add_load(Frozen.of(Shape(curl)), Pose { center: outline.centroid(curl) }) == 0
+  expect counts_as_home(world)
+
+  ring = List.filled_by(65, k => slab.nest + direction(F32(k) * 0.1) * 20.5)
+  if fence == :of_pebbles {
+    for at in ring { expect world.yard.build(slab.pebble_at(at, 2.5, 1.1, 0)) }
+  } else {
+    tools.apply(edit world, Stroke { tool: :wall, path: ring })
+  }
+
+  if fence == :with_a_slit {
+    slit = Int(seed) % 60
+    tools.apply(edit world, Stroke { tool: :door, path: ring[slit..slit + 4] })
+  }
+
+  expect not counts_as_home(world)
+}
+
+test "a cracker that's on the mound is home, however near the walls stand" (
+  recipe: Recipe,
+  turn: u8,
+) {
+  var world = World(:bare, 1)
+  pose = Pose { center: slab.nest + direction(F32(turn)) * 14 }
+  expect world.add_load(Frozen.of(recipe.bake(scale: 0.8)), pose) == 0
+  ring = List.filled_by(65, k => slab.nest + direction(F32(k) * 0.1) * 19.5)
+  tools.apply(edit world, Stroke { tool: :wall, path: ring })
+  expect counts_as_home(world)
 }
