@@ -3,7 +3,7 @@
 import ../bakery/halves { halves }
 import ../bakery/shape { Pose }
 import ../rules/roster { Ticks }
-import ../rules/yard { Load }
+import ../rules/yard { Load, Obstacle }
 import ./slab
 import ./ticks { ticks_a_second }
 import ./world { World }
@@ -30,7 +30,7 @@ pub fn step(edit world: World) {
   for which in reverse 0..world.yard.loads.size {
     haul = world.hauls[world.yard.loads[which].id]
     if haul.mood == :waiting { continue }
-    if is_home(world.yard.loads[which]) {
+    if is_home(world.yard.loads[which], world.yard.obstacles) {
       nibble_away(edit world, which)
       world.delivered += 1
     } else if haul.stalled > patience and not gnaw_in_two(edit world, which) {
@@ -39,9 +39,14 @@ pub fn step(edit world: World) {
   }
 }
 
-// The hole is far too small for a cracker, so it's enough to get one onto the mound.
-fn is_home(load: Load) -> Bool {
-  (load.pose.center - slab.nest).length() < slab.mound_radius - 2
+// The hole is far too small for a cracker, so it's enough to get its center onto the mound. But a
+// C's center is in its hollow, where a wall may be too, so its rim has to be nearer than any
+// obstacle.
+fn is_home(load: Load, obstacles: [Obstacle]) -> Bool {
+  if (load.pose.center - slab.nest).length() >= slab.mound_radius - 2 { return false }
+  to_rim =
+    load.rim.map(point => (point.in_mm() - slab.nest).length()).min() else panic("a rim has points")
+  obstacles.all(obstacle => obstacle.discs.all(disc => slab.distance_to(disc, slab.nest) > to_rim))
 }
 
 // Each of the crew goes home with a morsel.

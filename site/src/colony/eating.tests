@@ -36,9 +36,14 @@ test "a C that's hooked around a walled-in nest isn't home" {
   hook = List.filled_by(33, k => vec2(240, 95) + direction(1.55 + F32(k) * 0.1) * 31)
   tools.apply(edit world, Stroke { tool: :cracker, path: hook })
 
-  for _ in 0..40 * ticks_a_second { world.step() }
-  expect world.delivered == 0
-  expect (world.yard.loads[0].pose.center - slab.nest).length() < 20
+  var has_hooked_on = false
+  for _ in 0..40 * ticks_a_second {
+    world.step()
+    expect world.delivered == 0
+    if (world.yard.loads[0].pose.center - slab.nest).length() < 15 { has_hooked_on = true }
+  }
+
+  expect has_hooked_on
 }
 
 type Fence = sealed | with_a_slit | of_pebbles
