@@ -92,3 +92,25 @@ test "a cracker that's on the mound is home, however near the walls stand" (
   tools.apply(edit world, Stroke { tool: :wall, path: ring })
   expect counts_as_home(world)
 }
+
+// One tick passes for the slab's one load, whose crew has run out of patience.
+fn give_up(edit world: World) {
+  edit haul = world.hauls[0]
+  (haul.mood, haul.stalled) = (:lost, patience + 1)
+  step(edit world)
+}
+
+test "a large cracker that's pressed against the end of a wall is gnawed in two, not eaten whole" {
+  var world = World(:bare, 1)
+  expect world.add_load(Frozen.of(Recipe.fish.bake()), Pose { center: vec2(100, 95) }) == 0
+
+  // The wall's end is lodged between two points of the rim, as near as a crew would push it.
+  (load, k) = (world.yard.loads[0], 32)
+  (a, b) = (load.rim[k].in_mm(), load.rim[k + 1].in_mm())
+  outward = (a - b).perpendicular().normalize_or_zero()
+  end = a.mix(b, 0.5) + outward * 2.78
+  expect world.yard.build(slab.wall_along([end, end + outward * 20]))
+
+  give_up(edit world)
+  expect world.yard.loads.size == 2 and world.meals.is_empty()
+}
