@@ -114,3 +114,36 @@ test "a large cracker that's pressed against the end of a wall is gnawed in two,
   give_up(edit world)
   expect world.yard.loads.size == 2 and world.meals.is_empty()
 }
+
+// The yard may refuse a few of the posts, such as those in a crevice.
+fn hem_in(edit world: World, posts: Int, edit dice: Dice) {
+  rim = world.yard.loads[0].rim.map(point => point.in_mm())
+  for _ in 0..posts {
+    k = dice.between(0, F32(rim.size - 1)).to_int_clamped(0, rim.size - 2)
+    outward = (rim[k] - rim[k + 1]).perpendicular().normalize_or_zero()
+    post = rim[k].mix(rim[k + 1], dice.between(0, 1)) + outward * dice.between(2.7, 2.85)
+    _ = world.yard.build(slab.wall_along([post]))
+  }
+}
+
+test "however tightly a large cracker is hemmed in, it's gnawed into halves that lie where it lay" {
+  set_time_limit(2m)
+  var world = World(:bare, 1), dice = Dice(each(0..400))
+  corners = dice.between(3, 9).to_int_clamped(0)
+  stroke = List.filled_by(corners, _ => vec2(dice.between(70, 130), dice.between(70, 130)))
+  tools.apply(edit world, Stroke { tool: :cracker, path: stroke })
+  whole = copy world.yard.loads[0]
+  hem_in(edit world, 40, edit dice)
+
+  give_up(edit world)
+  if whole.shape.area < 270 {
+    expect world.yard.loads.is_empty()
+    return
+  }
+
+  expect world.yard.loads.size == 2 and world.meals.is_empty()
+  rim = whole.rim.map(point => point.in_mm())
+  for half in world.yard.loads {
+    expect half.rim.all(point => outline.distance_outside(rim, point.in_mm()) < 0.31)
+  }
+}
