@@ -13,8 +13,13 @@ const most_overhang = 0.3
 // `center` is where the half lies in the whole.
 pub data Half { shape: Shape, center: Vec2 }
 
-fn Half.new(corners: [Vec2]) -> Half {
-  Half { shape: Shape(corners), center: outline.centroid(corners) }
+// A half keeps the very points that the whole had, since a new one between two of them could be too
+// near a wall. Only the broken edge gets new ones.
+fn Half.new(side: [Vec2]) -> Half {
+  broken_edge = outline.resample([side[side.size - 1], side[0]], shape.point_spacing)
+  points = side[..side.size - 1] + broken_edge[..broken_edge.size - 1]
+  center = outline.centroid(points)
+  Half { shape: Shape.through(points, center), center }
 }
 
 fn Half.points(self) -> List<Vec2> { @shape.points.map(point => point + @center) }

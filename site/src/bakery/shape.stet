@@ -2,7 +2,7 @@
 import shading { Vec2, direction }
 import ./outline
 
-const point_spacing = 1.5
+pub const point_spacing = 1.5
 const points_per_grip = 2
 
 // One ant can lift this many square millimeters.
@@ -37,7 +37,12 @@ pub fn Shape.new(corners: [Vec2]) -> Shape {
   var points = outline.resample(corners + corners[..1], point_spacing)
   _ = points.pop()
   if outline.signed_area(points) < 0 { points.reverse() }
-  center = outline.centroid(corners)
+  Shape.through(points, outline.centroid(corners))
+}
+
+// These become the points of the rim as they are, so they have to run clockwise, `point_spacing`
+// apart or a little less.
+pub fn Shape.through(take points: List<Vec2>, center: Vec2) -> Shape {
   for edit point in points { point -= center }
 
   // A very large cracker is let off lightly, or its rim wouldn't have room for the crew it needs.
