@@ -77,3 +77,17 @@ test "a door or the eraser takes the bricks within its reach, and leaves everyth
   expect kept.size < before.size
   expect after.size == kept.size and kept.all(disc => after.has(disc))
 }
+
+test "rubbing out nothing makes no difference to a crew that's stuck" {
+  set_time_limit(2m)
+  var world = World.under_way(:trap, 0)
+  var twin = copy world
+  for tick in 0..60 * 60 {
+    if tick % 600 == 0 { apply(edit world, tap(:erase, 5, 5)) }
+    world.step()
+    twin.step()
+    for id, haul in twin.hauls {
+      expect world.hauls[id].mood == haul.mood and world.hauls[id].stalled == haul.stalled
+    }
+  }
+}
