@@ -51,6 +51,16 @@ pub fn Haul.note_effort(edit self, tugs: [Tug], moved: Motion) {
   @motion = moved
 }
 
+// The viewer has changed the load's walk home. A detour isn't held against the crew, and a short cut
+// isn't progress until the crew takes it.
+pub fn Haul.note_new_map(edit self, walk_before: F32, walk_after: F32) {
+  if walk_after > walk_before {
+    @record += walk_after - walk_before
+  } else if walk_after < walk_before {
+    @record = min(@record, walk_after)
+  }
+}
+
 // One tick passes. This is the viewer's knowledge of the crew, and doesn't steer it.
 pub fn Haul.review(edit self, load: Load, roster: Roster, walk_home: F32) {
   @falling = max(@falling - 1, 0)

@@ -95,7 +95,17 @@ test "rubbing out nothing makes no difference to a crew that's stuck" {
   }
 }
 
-// The load is at `x`, and its crew's progress is reviewed for some ticks.
+fn world_with_a_crew() -> World {
+  var world = World(:bare, 1)
+  expect world.add_load(Frozen.of(Recipe.round.bake()), Pose { center: vec2(100, 95) }) == 0
+  for id in 0..20 {
+    expect world.roster.take_hold(id, Grip { load: 0, place: id }, vec2(1, 0), 0)
+  }
+
+  world
+}
+
+// The load is carried to `x`, and then its crew's progress is reviewed for some ticks.
 fn mood_after(edit world: World, x: F32, ticks: Int) -> Mood {
   while world.yard.loads[0].pose.center.x != x {
     at = world.yard.loads[0].pose.center
@@ -117,12 +127,7 @@ test "whatever is built, a crew finds a way only by getting farther than it has 
   top: u8,
   bottom: u8,
 ) {
-  var world = World(:bare, 1)
-  expect world.add_load(Frozen.of(Recipe.round.bake()), Pose { center: vec2(100, 95) }) == 0
-  for id in 0..20 {
-    expect world.roster.take_hold(id, Grip { load: 0, place: id }, vec2(1, 0), 0)
-  }
-
+  var world = world_with_a_crew()
   expect mood_after(edit world, 100, 1) == :lost and mood_after(edit world, 40, 8 * 60) == :lost
   across = 200 + F32(x) / 8
   path = [vec2(across, 30 + F32(top) / 2), vec2(across, 30 + F32(bottom) / 2)]
@@ -130,4 +135,15 @@ test "whatever is built, a crew finds a way only by getting farther than it has 
 
   expect mood_after(edit world, 100, 1) == :lost
   expect mood_after(edit world, 130, 1) == :discovering
+}
+
+test "a door is a discovery once a walled-in crew makes for it, and not when it's cut" {
+  var world = world_with_a_crew()
+  expect mood_after(edit world, 100, 1) == :lost
+  apply(edit world, Stroke { tool: :wall, path: top_to_bottom })
+  expect mood_after(edit world, 100, 8 * 60) == :lost
+
+  apply(edit world, tap(:door, 150, 95))
+  expect mood_after(edit world, 100, 1) == :lost
+  expect mood_after(edit world, 115, 1) == :discovering
 }

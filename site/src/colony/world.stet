@@ -118,10 +118,11 @@ fn World.keep_records(edit self) {
 pub fn World.survey(edit self) {
   room_before = replace(edit @room, field.room_among(@yard.obstacles))
   @dig_out_ants(room_before)
-  @home = field.walks_to([Goal { at: slab.nest }], @room)
-
-  // A record that was set on the old map would be unfair on the new one.
-  for load in @yard.loads { @hauls[load.id].record = @home.at(load.pose.center) }
+  home_before = replace(edit @home, field.walks_to([Goal { at: slab.nest }], @room))
+  for load in @yard.loads {
+    at = load.pose.center
+    @hauls[load.id].note_new_map(home_before.at(at), @home.at(at))
+  }
 }
 
 // A free ant that has been built over comes out on open ground that it could have walked to. If
