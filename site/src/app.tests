@@ -186,6 +186,41 @@ test "a pinch zooms in, and drops no cracker" {
   expect count_around(tab, 288, 95, 10, is_black) == 90
 }
 
+fn open_paused_on_bare_slab() -> BrowserTab {
+  tab = open_page()
+  tab.click("Pause")
+  tab.click("Pebble garden")
+  tab.click("Bare slab")
+  wait(50ms)
+  tab
+}
+
+// A finger draws a square that takes 11 ants to lift, and `meanwhile` is called at each corner.
+fn draw_square_by_finger(tab: BrowserTab, meanwhile: fn(Int)) {
+  for corner, (x, y) in [(220.0, 85.0), (240, 85), (240, 105), (220, 105), (220, 85)] {
+    (column, row) = pixel_of(tab, x, y)
+    if corner == 0 {
+      tab.finger_down(css("canvas"), column, row)
+    } else {
+      tab.finger_move(css("canvas"), column, row)
+    }
+
+    meanwhile(corner)
+  }
+
+  tab.finger_up()
+}
+
+test "a nudge of the mouse isn't part of a finger's stroke" {
+  set_time_limit(5m)
+  tab = open_paused_on_bare_slab()
+  draw_square_by_finger(tab, corner => {
+    if corner == 1 { point_at(tab, 280, 95) }
+  })
+
+  expect tab.texts(css(".tag")) == ["needs 11 more ants"]
+}
+
 test "a cracker's tag says how many more ants it needs, and then how its crew is doing" {
   set_time_limit(5m)
   tab = open_page()
