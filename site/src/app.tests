@@ -221,6 +221,30 @@ test "a nudge of the mouse isn't part of a finger's stroke" {
   expect tab.texts(css(".tag")) == ["needs 11 more ants"]
 }
 
+test "nor does a pointer that isn't pressed on the slab change a stroke at any stage, or end it" {
+  set_time_limit(5m)
+  tab = open_paused_on_bare_slab()
+  for is_dragged_in in [true, false] {
+    for stage in 0..5 {
+      tab.click("Cracker")
+      draw_square_by_finger(tab, corner => {
+        if corner != stage { return }
+        if is_dragged_in {
+          tab.point_at(css("header"), 3, 3)
+          tab.pointer_down()
+        }
+
+        point_at(tab, 280, 95)
+        if is_dragged_in { tab.pointer_up() }
+      })
+
+      expect tab.texts(css(".tag")) == ["needs 11 more ants"]
+      use_tool(tab, "Erase", [(230, 95)])
+      expect tab.count(css(".tag")) == 0
+    }
+  }
+}
+
 test "a cracker's tag says how many more ants it needs, and then how its crew is doing" {
   set_time_limit(5m)
   tab = open_page()
