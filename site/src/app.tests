@@ -1,6 +1,6 @@
 // These open the page on a GPU and look at its picture. Places are in millimeters on the slab.
 import shading { Vec2 }
-import test_tabs { BrowserTab, becomes_true, css, open_tab, wait }
+import test_tabs { BrowserTab, becomes_true, css, open_tab, role, wait }
 import ./bakery/outline
 import ./colony/haul { Mood }
 import ./colony/world { World }
@@ -305,21 +305,34 @@ test "with no memory the chalk is blue and pink, and it's all still there after 
   expect_crackers(tab, twin)
 }
 
+// A twin of the trap, twelve seconds after the page has started it for the `starts`th time.
+fn twin_of_trap(starts: Int) -> World {
+  var twin = World.under_way(:trap, 3 + starts)
+  for _ in 0..12 * 60 { twin.step() }
+  twin
+}
+
+fn green_in_view(twin: World) -> List<Vec2> {
+  chalk_of(twin, :discovering).filter(at => twin.ants.all(ant => (ant.at - at).length() > 3))
+}
+
 test "a crew that finds a way on after being stuck leaves green chalk" {
   set_time_limit(5m)
+  starts = List
+      .filled_by(12, k => k + 1)
+      .first_where(k => green_in_view(twin_of_trap(k)).size >= 10)
+    else panic("no crew in the trap makes an early discovery")
+  twin = twin_of_trap(starts)
+  (led, found) = (chalk_of(twin, :led), green_in_view(twin))
+
   tab = open_page()
   tab.click("Pause")
-  tab.click("Pebble garden")
-  tab.click("The trap")
+  for _ in 0..starts {
+    tab.click(css(".scenes"))
+    tab.click(role(:menuitemradio, "The trap"))
+  }
+
   wait(50ms)
-
-  var twin = World.under_way(:trap, 4)
-  for _ in 0..12 * 60 { twin.step() }
-  led = chalk_of(twin, :led)
-  found =
-    chalk_of(twin, :discovering).filter(at => twin.ants.all(ant => (ant.at - at).length() > 3))
-  expect found.size >= 10
-
   tab.click("Fast forward")
   tab.click("Play")
   wait(3s)

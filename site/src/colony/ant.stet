@@ -2,12 +2,16 @@
 import shading { Vec2, direction, sin, smoothstep }
 import ../bakery/shape { Handle }
 import ../rules/roster { Ticks }
-import ./field { Field }
+import ./field { Field, room_for_an_ant }
 import ./slab
-import ./ticks { tick_seconds, ticks_in }
+import ./ticks { tick_seconds, ticks_a_second, ticks_in }
 
 // In millimeters a second.
 const walking_speed = 24
+
+// An ant that has scrabbled at an obstacle for this long, and got nowhere, turns back and retreats.
+const longest_scrabble = ticks_a_second
+const retreat_length = ticks_a_second / 2
 
 // An ant that's roaming has just left a load, and is getting its bearings back. One that's
 // answering follows the scent to a load, and one that's delivering has a morsel in its jaws.
@@ -23,6 +27,11 @@ pub type Ant {
   pub patience: Ticks = 0,
   pub lean: Vec2 = Vec2.zero(),
   pub walked: F32 = 0,
+
+  // Where it last made headway, and how long it has been up against an obstacle since.
+  last_reached: Vec2 = slab.nest,
+  scrabbled: Ticks = 0,
+  retreating: Ticks = 0,
 }
   // No ant ever leaves the slab.
   claim slab.has(@at)
@@ -45,7 +54,12 @@ pub fn Ant.walk(edit self, wish: Vec2, nudge: Vec2, room: Field, time: F32) {
   start = @at
   @shift_to(@at + nudge)
   away = room.uphill(@at) * (smoothstep(3, 0.5, room.at(@at)) * 1.3)
-  wanted = wish.rotate(direction(@whim(time * 1.6) * 0.55)) + away
+  wanted = if @retreating > 0 {
+    @heading + away / 2
+  } else {
+    wish.rotate(direction(@whim(time * 1.6) * 0.55)) + away
+  }
+
   @turn_toward(wanted, 0.12)
 
   // A scout goes in fits and starts, and any ant slows down for a sharp turn.
@@ -59,10 +73,24 @@ pub fn Ant.walk(edit self, wish: Vec2, nudge: Vec2, room: Field, time: F32) {
   @step_to(
     @at + @heading * (walking_speed * (0.8 + @quirk * 0.4) * dawdle * caution * tick_seconds)
   )
-  @shift_to(@at + room.uphill(@at) * (0.8 - room.at(@at)).clamp(0, 1))
+
+  // The way back may be tighter than the spot where it's wedged, so in retreat it squeezes.
+  berth: F32 = if @retreating > 0 { room_for_an_ant / 4 } else { room_for_an_ant }
+  @shift_to(@at + room.uphill(@at) * (berth - room.at(@at)).clamp(0, 1))
 
   // In a crevice, the way out of one obstacle may lead into another.
   if room.at(@at) < 0 and room.at(@at) < room.at(start) { @at = start }
+  @turn_back_if_wedged(room)
+}
+
+// In a wedge, each side turns an ant toward the other, so by steering alone it would never leave.
+fn Ant.turn_back_if_wedged(edit self, room: Field) {
+  @retreating = max(@retreating - 1, 0)
+  if (@at - @last_reached).length() > 2 { (@last_reached, @scrabbled) = (@at, 0) }
+  if room.at(@at) < 1.5 { @scrabbled += 1 }
+  if @scrabbled > longest_scrabble {
+    (@heading, @scrabbled, @retreating) = (room.most_open_way(@at), 0, retreat_length)
+  }
 }
 
 // Keeps its jaws on the handle as the load moves. Its body swings out the way that it pulls, and

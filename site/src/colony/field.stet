@@ -1,5 +1,6 @@
 // A number for every place on the slab. Free ants find their way by these, and carriers can't.
-import shading { Vec2, mix, vec2 }
+import math { tau }
+import shading { Vec2, direction, mix, vec2 }
 import ../rules/clearance { Disc }
 import ../rules/yard { Obstacle }
 import ./slab
@@ -10,6 +11,9 @@ const rows = clearance.slab_height / 1000 / spacing + 1
 
 // Nothing cares about an obstacle that's farther off than this.
 const plenty_of_room = 6
+
+// An ant keeps its waist this far from any obstacle, so it doesn't fit where there's less room.
+pub const room_for_an_ant = 0.8
 
 // It's the length of a walk that can't be made.
 pub const no_way = 10_000
@@ -77,7 +81,13 @@ fn Field.make_way_for(edit self, disc: Disc) {
   }
 }
 
-// The nearest place that still has room, of those that an ant could have walked to before.
+// The direction in which there's most room, over the next few millimeters.
+pub fn Field.most_open_way(self, from: Vec2) -> Vec2 {
+  ways = List.filled_by(16, k => direction(F32(k) * tau / 16))
+  ways.max_by(way => @at(from + way * 2) + @at(from + way * 4)) else panic("there are 16 ways")
+}
+
+// The nearest place that still has room for an ant, of those that it could have walked to before.
 pub fn way_out(from: Vec2, before: Field, after: Field) -> Vec2? {
   var queue = Deque<Int>(), is_seen = List.filled(columns * rows, false)
   (corner, _) = corner_before(from)
@@ -86,7 +96,7 @@ pub fn way_out(from: Vec2, before: Field, after: Field) -> Vec2? {
   // The slab's border has no room, so the search stops there.
   while queue.pop_front() is some(k) {
     if is_seen[k] or before.values[k] <= 0 { continue }
-    if after.values[k] > 0 { return place_of(k) }
+    if after.values[k] >= room_for_an_ant { return place_of(k) }
     is_seen[k] = true
     for next in [k - 1, k + 1, k - columns, k + columns] { queue.push_back(next) }
   }

@@ -51,8 +51,8 @@ pub fn Haul.note_effort(edit self, tugs: [Tug], moved: Motion) {
   @motion = moved
 }
 
-// The viewer has changed the load's walk home. A detour isn't held against the crew, and a short cut
-// isn't progress until the crew takes it.
+// The viewer has changed the load's walk home. A detour isn't held against the crew, and a short
+// cut isn't progress until the crew takes it.
 pub fn Haul.note_new_map(edit self, walk_before: F32, walk_after: F32) {
   if walk_after > walk_before {
     @record += walk_after - walk_before
