@@ -5,30 +5,41 @@
     stet run    # serves it at http://127.0.0.1:8080, for a browser that has WebGPU
     stet prove --thorough && stet test --thorough --scripts
 
+## Questions for the owner
+
+The spec doesn't say, so these stand as they were built.
+
+- **Should the keyboard be able to draw?** It picks tools and moves the view. But placing or erasing anything, and seeing how a crew is doing, takes a pointer.
+- **Should drawings be kept?** Choosing a scene, even the same one, or reloading throws them away without asking, and there's no undo.
+- **Should the eraser take a cracker that it only brushes?** It takes any wall or pebble that it touches, but a cracker only if the middle of the stroke passes over it.
+- **May a carrier overlap a wall?** The load never does, but an ant on its rim can be dragged in up to its waist. Making it let go at once would thin out crews in doors.
+
 ## What you can do
 
-- **Draw a cracker** of any shape. A loop comes out filled, an open stroke comes out as a stick, and a tap drops one from the box. One over about 7 cm is scaled down, and one that doesn't fit lands nearby. You can add them until there are 16.
+- **Draw a cracker** of any shape. A loop comes out filled, even if it isn't quite closed. An open stroke, such as a U, a zigzag or a spiral, comes out as a stick, and a tap drops one from the box. One over about 7 cm is scaled down, and one that doesn't fit lands nearby. You can add them until there are 16.
 - **Lay walls, cut doors, set down pebbles** and rub things out.
 - **Change how long memory lasts.** With none, crews wander. With a lot, they keep returning to a slit that only a single ant fits through.
 - **Choose one of six scenes,** pause, fast forward, zoom in, or point at a cracker to see how its crew is doing. `?` lists the keys.
 
-A crew that gets no nearer home for 70 seconds gnaws its cracker in two, or eats a small one where it lies. A free ant that you build over comes out on nearby ground that it could have walked to, or in the nest if there's none left.
+A cracker is home when its center is on the mound, and its rim is nearer the nest than any wall or pebble. A crew that gets no nearer home for 70 seconds gnaws its cracker in two. If it's small, or can't be broken where it lies, they eat it there. A detour that you build isn't held against them.
+
+A free ant that you build over comes out on nearby ground that it could have walked to, or in the nest if there's none left. One that walks into a dead end turns back, though on its way home it may keep trying a gap that's a little too tight.
 
 ## The rules
 
 | Rule | Proved | Only tested |
 |-|-|-|
 | Each grip holds at most one ant. | No two ants ever have the same grip. A free ant that asks for a free grip gets it, and nobody is pushed off. | That an ant asks only for a grip that exists, stands at the one that it holds, and lets go when the load is gone. |
-| An ant pulls toward home only while its own memory lasts. | Every pull on a load is one of its carriers'. While it remembers, an ant pulls the way that it knew when it took hold. After that it pulls just the same wherever it is and whatever it once knew, given its lean and the motion that it feels. Each tick of the world shortens a carrier's memory, and it can't renew that without letting go. | That the remembered way leads home. That the nest gets no say through the stored lean or the load's motion, that forgetful crews favor no direction, and that they keep up the motion that they feel. |
+| An ant pulls toward home only while its own memory lasts. | Every pull on a load is one of its carriers'. While it remembers, an ant pulls the way that it knew when it took hold. After that it pulls just the same wherever it is and whatever it once knew, given its lean and the motion that it feels. Each tick of the world shortens a carrier's memory, and it can't renew that without letting go. | That the remembered way leads home, that memory starts out as long as you set it, and how the pulls add up to a move. That the nest gets no say through the stored lean or the load's motion, that forgetful crews favor no direction, and that they keep up the motion that they feel. |
 | A load moves only if enough ants hold it. | A move is refused unless the load has its quorum, which is never less than two. What's counted is the grips on its own rim that are held. No two loads share an id, and an id is never used again. When the crews take their turn, a load that's short of ants stays put. With its quorum, a short move that has room is made. | That nothing else in a tick moves a load, that the quorum suits the cracker's size, and that the rim has enough grips for it. |
-| A load never passes through a wall. | Each point of a load's rim stays on the slab, and 0.4 mm clear of every wall and pebble, whatever is moved, dropped or built. In every move that's made, no part of the rim touches one, even between its points or partway through. A move is at most 1 mm, and each point is taken to go straight. | That no pebble or wall ends up wholly under a cracker, and that the halves of a broken one stay on their side of a wall. |
+| A load never passes through a wall. | Each point of a load's rim stays on the slab, and 0.4 mm clear of every wall and pebble, whatever is moved, dropped or built. In every move that's made, no part of the rim touches one, even between its points or partway through. A move is at most 1 mm, and each point is taken to go straight. | That no pebble or wall ends up wholly under a cracker, that the halves of a broken one stay on their side of a wall, and that one outside a walled-in nest doesn't count as home. |
 | Walls and pebbles stay where they're put. | No tick changes them, and a stroke for a cracker, a wall or a pebble takes nothing away. Building adds just the one obstacle, and demolishing removes just the one. | Which parts a door or the eraser takes, and where a new wall is left out. |
 | Crackers don't overlap. | The points of any two rims stay over 1.5 mm apart, and those along one rim are at most 2 mm apart. | That neither lies over any of the other, including the halves of a broken one. |
-| Ants stay on the slab, and out of walls. | No ant is ever off the slab. | That a free ant doesn't cross a wall or get over 0.5 mm into one, and what becomes of one that's built over. A carrier's body can be dragged into a wall. |
+| Ants stay on the slab, and out of walls. | No ant is ever off the slab. | That a free ant doesn't cross a wall or get over 0.5 mm into one, that it gets out of a dead end, and what becomes of one that's built over. Carriers aren't kept out of walls. |
 
-The proofs say nothing of a call that panics, and indexes and sums are checked at run time. It's only tested that crackers get home, and when a crew counts as having found a way.
+The proofs say nothing of a call that panics, and indexes and sums are checked at run time. It's only tested that a cracker has the shape that you drew, that it gets home or is gnawed in two, and when a crew counts as having found a way.
 
-Nothing about the picture is proved. Page tests look in it for the slab, the nest, walls, doors, pebbles, crackers, ants, arrows and the four colors of chalk. None looks for the morsels that ants take indoors. It has only been run on a software GPU, so its frame rate on a real one isn't known.
+Nothing about the picture is proved. Page tests look in it for the slab, the nest, walls, doors, pebbles, crackers, ants, arrows and the four colors of chalk. None looks for the morsels that ants take indoors. Bricks are straight, so at a sharp bend they cut the wall's real corner by a few millimeters. It has only been run on a software GPU, so its frame rate on a real one isn't known.
 
 ## The code
 
