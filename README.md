@@ -5,15 +5,6 @@
     stet run    # serves it at http://127.0.0.1:8080, for a browser that has WebGPU
     stet prove --thorough && stet test --thorough --scripts
 
-## Questions for the owner
-
-The spec doesn't say, so these stand as they were built.
-
-- **Should the keyboard be able to draw?** It picks tools and moves the view. But placing or erasing anything, and seeing how a crew is doing, takes a pointer.
-- **Should drawings be kept?** Choosing a scene, even the same one, or reloading throws them away without asking, and there's no undo.
-- **Should the eraser take a cracker that it only brushes?** It takes any wall or pebble that it touches, but a cracker only if the middle of the stroke passes over it.
-- **May a carrier overlap a wall?** The load never does, but an ant on its rim can be dragged in up to its waist. Making it let go at once would thin out crews in doors.
-
 ## What you can do
 
 - **Draw a cracker** of any shape. A loop comes out filled, even if it isn't quite closed. An open stroke, such as a U, a zigzag or a spiral, comes out as a stick, and a tap drops one from the box. One over about 7 cm is scaled down, and one that doesn't fit lands nearby. You can add them until there are 16.
@@ -24,6 +15,25 @@ The spec doesn't say, so these stand as they were built.
 A cracker is home when its center is on the mound, and its rim is nearer the nest than any wall or pebble. A crew that gets no nearer home for 70 seconds gnaws its cracker in two. If it's small, or can't be broken where it lies, they eat it there. A detour that you build isn't held against them.
 
 A free ant that you build over comes out on nearby ground that it could have walked to, or in the nest if there's none left. One that walks into a dead end turns back, though on its way home it may keep trying a gap that's a little too tight.
+
+## Journeys
+
+Every cracker has a journey, numbered from 1 as they appear. It's under way until it ends as home, gnawed in two, eaten or erased, and each half of a gnawed cracker begins its own. Its times are the world's, whatever Pause and Fast forward do.
+
+- **The list** opens with the Journeys button or `J`, and has the newest first. A row gives the journey's seconds, how far the cracker's center has traveled, the lowest and highest Memory, and the time spent in each of five ways. Only settings under which time passed count, so a row has no Memory until some has. The list keeps every journey under way and the 30 that ended last, and choosing a scene empties it.
+- **Watch** replays a journey so far, while the world stands still. It shows that cracker alone, with its carriers, its chalk unfaded, and the walls and pebbles as they then stood. It opens paused at its last moment, and has a moment for each fifth of a second. Play, Pause and Fast forward work the replay, and strokes do nothing. Back, Escape or choosing a scene leaves it, and the world goes on as it was.
+- **Try again** drops the same cracker at the place and angle where that journey began, among today's walls and with today's memory. It lands nearby or is refused just as a drawn one is, and either way it leaves any replay.
+
+A journey is a true record, and nothing changes it once it has ended. Listing and watching change nothing in the world.
+
+A cracker's tag stays readable whenever the cracker's center is in view.
+
+## Limits
+
+- **The keyboard can't draw.** It picks tools, moves the view, and works the list and the replay. But placing or erasing anything, and seeing a crew's tag, takes a pointer.
+- **Drawings aren't kept.** Choosing a scene, even the same one, or reloading throws them and the journeys away without asking, and there's no undo.
+- **The eraser spares a cracker that it only brushes,** so it can free a jammed one. It takes any wall or pebble that it touches, but a cracker only if the middle of the stroke passes over it.
+- **A carrier may overlap a wall.** The load never does, but an ant on its rim can be dragged in up to its waist. Making it let go at once would thin out crews in doors.
 
 ## The rules
 
