@@ -13,6 +13,7 @@ import ./foraging
 import ./haul { Haul }
 import ./scenes { Scene }
 import ./slab
+import ./snapshot { Snapshot }
 import ./ticks { tick_seconds, ticks_a_second }
 import ./trail { Mark, Trail }
 
@@ -150,6 +151,10 @@ pub fn World.add_load(edit self, shape: Frozen<Shape>, pose: Pose) -> LoadId? {
 pub fn World.remove_load(edit self, which: Size) {
   for carrier in @crew_of(@yard.loads[which].id) { carrying.let_go(edit self, carrier) }
   _ = @hauls.swap_remove(@yard.remove_load(which).id)
+}
+
+pub fn World.snapshot(self, which: Size) -> Snapshot {
+  Snapshot(@yard, which, @hauls[@yard.loads[which].id].mood, @roster, @ants)
 }
 
 pub fn World.crew_of(self, load: LoadId) -> List<AntId> {

@@ -4,10 +4,8 @@ import graphics { RenderPass }
 import math { pi, tau }
 import shading { Quad, Rgb, Rgba, Vec2, abs, exp, saturate, sin, smoothstep, srgb, vec2, white }
 import ../bakery/outline
-import ../colony/ant { Ant }
+import ../colony/snapshot { Glimpse }
 import ../colony/ticks { ticks_a_second }
-import ../colony/world { World }
-import ../rules/roster { Hold }
 import ./ground
 import ./light { Lens, shadow_color, shadow_slant }
 
@@ -32,24 +30,20 @@ data Figure {
   has_morsel: Bool,
 }
 
-fn figure_of(ant: Ant, hold: Hold?) -> Figure {
+fn figure_of(ant: Glimpse) -> Figure {
   Figure {
     at: ant.at,
     heading: ant.heading,
     quirk: ant.quirk,
     gait: shading.fract(ant.walked / stride) * tau,
-    way_home: hold?.recall() else Vec2.zero(),
-    knowing: saturate(F32(hold?.memory else 0) / ticks_a_second),
-    has_morsel: ant.errand == :delivering,
+    way_home: ant.way_home else Vec2.zero(),
+    knowing: saturate(F32(ant.memory) / ticks_a_second),
+    has_morsel: ant.has_morsel,
   }
 }
 
-pub fn draw(edit pass: RenderPass, world: World, lens: Lens) {
-  var figures = List<Figure>()
-  for id, ant in world.ants {
-    if ant.errand != :indoors { figures.push(figure_of(ant, world.roster.holds[id])) }
-  }
-
+pub fn draw(edit pass: RenderPass, ants: [Glimpse], lens: Lens) {
+  figures = ants.map(figure_of)
   pass.draw_quads(
     gpu.Buffer.of(figures),
     :premultiplied,

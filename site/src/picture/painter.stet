@@ -4,6 +4,7 @@ import graphics { RenderPass }
 import shading { Camera2d, black, saturate }
 import ../colony/eating { meal_length }
 import ../colony/haul { fall_length }
+import ../colony/snapshot { Glimpse }
 import ../colony/tools { Stroke }
 import ../colony/world { World }
 import ../rules/roster { LoadId }
@@ -41,9 +42,18 @@ pub fn Painter.draw(
       :multiply,
       pixel => light.through_leaves(pixel.position_2d(), lens.time).opaque(),
     )
-    ants.draw(edit pass, world, lens)
+    ants.draw(edit pass, ants_outdoors(world), lens)
     if stroke is some(drawn) { sketch.draw(edit pass, drawn, lens) }
   })
+}
+
+fn ants_outdoors(world: World) -> List<Glimpse> {
+  var outdoors = List<Glimpse>()
+  for id, ant in world.ants {
+    if ant.errand != :indoors { outdoors.push(Glimpse(ant, world.roster.holds[id])) }
+  }
+
+  outdoors
 }
 
 fn Painter.cut_stencils(edit self, world: World) {

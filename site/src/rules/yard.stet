@@ -40,8 +40,9 @@ pub fn Load.crew_size(self, roster: Roster) -> Size {
 }
 
 // `next_id` never goes down, so a new load can't inherit the crew of one that has gone.
+// `obstacles` is frozen so that any number of snapshots can share it.
 pub type Yard {
-  pub readonly obstacles: List<Obstacle> = [],
+  pub readonly obstacles: Frozen<List<Obstacle>> = Frozen.of([]),
   pub readonly loads: List<Load> = [],
   next_id: LoadId = 0,
 }
@@ -172,7 +173,7 @@ pub fn Yard.build(edit self, take obstacle: Obstacle) -> Bool {
   claim identical(@loads, old @loads) and @next_id == old @next_id
 
   if not @can_build(obstacle) { return false }
-  @obstacles.push(obstacle)
+  @obstacles.edit_value(it => it.push(obstacle))
   true
 }
 
@@ -182,7 +183,7 @@ pub fn Yard.demolish(edit self, which: Size) -> Obstacle {
   claim identical(result, old @obstacles[which])
   claim identical(@loads, old @loads) and @next_id == old @next_id
 
-  @obstacles.remove(which)
+  @obstacles.edit_value(it => it.remove(which))
 }
 
 fn is_under(obstacle: Obstacle, load: Load) -> Bool {
