@@ -4,6 +4,7 @@ import ../bakery/halves { halves }
 import ../bakery/shape { Pose }
 import ../rules/roster { Ticks }
 import ../rules/yard { Load, Obstacle }
+import ./journey { Outcome }
 import ./slab
 import ./ticks { ticks_a_second }
 import ./world { World }
@@ -31,10 +32,10 @@ pub fn step(edit world: World) {
     haul = world.hauls[world.yard.loads[which].id]
     if haul.mood == :waiting { continue }
     if is_home(world.yard.loads[which], world.yard.obstacles) {
-      nibble_away(edit world, which)
+      nibble_away(edit world, which, :home)
       world.delivered += 1
     } else if haul.stalled > patience and not gnaw_in_two(edit world, which) {
-      nibble_away(edit world, which)
+      nibble_away(edit world, which, :eaten)
     }
   }
 }
@@ -50,11 +51,11 @@ fn is_home(load: Load, obstacles: [Obstacle]) -> Bool {
 }
 
 // Each of the crew goes home with a morsel.
-fn nibble_away(edit world: World, which: Size) {
+fn nibble_away(edit world: World, which: Size, outcome: Outcome) {
   load = copy world.yard.loads[which]
   crew = world.crew_of(load.id)
   world.meals.push(Meal { load, flavor: world.hauls[load.id].flavor, began: world.tick })
-  world.remove_load(which)
+  world.remove_load(which, outcome)
   for id in crew { world.ants[id].begin(:delivering, 60) }
 }
 
@@ -75,11 +76,10 @@ fn gnaw_in_two(edit world: World, which: Size) -> Bool {
   }
 
   flavor = world.hauls[load.id].flavor
-  world.remove_load(which)
+  world.remove_load(which, :gnawed)
   for (piece, pose) in pieces {
-    id = world.add_load(piece, pose) else panic("the yard said that it had room")
-    edit haul = world.hauls[id]
-    (haul.flavor, haul.falling) = (flavor, 0)
+    id = world.add_load(piece, pose, origin: :half_of(journey.number_of(load.id)), flavor: flavor) else panic("the yard said that it had room")
+    world.hauls[id].falling = 0
   }
 
   true

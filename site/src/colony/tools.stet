@@ -101,7 +101,7 @@ fn place_pebble(edit world: World, circle: Circle) {
 
 fn erase(edit world: World, spots: [Vec2]) {
   for which in reverse 0..world.yard.loads.size {
-    if spots.any(spot => world.yard.loads[which].covers(spot)) { world.remove_load(which) }
+    if spots.any(spot => world.yard.loads[which].covers(spot)) { world.remove_load(which, :erased) }
   }
 
   // Once the walls are trimmed, whatever is still in the way is a pebble, and goes whole.

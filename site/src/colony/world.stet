@@ -11,6 +11,8 @@ import ./eating { Meal }
 import ./field { Field, Goal }
 import ./foraging
 import ./haul { Haul }
+import ./journey { Journey, Origin, Outcome }
+import ./logbook { Logbook }
 import ./scenes { Scene }
 import ./slab
 import ./snapshot { Snapshot }
@@ -30,6 +32,7 @@ pub data World {
   hauls: Map<LoadId, Haul> = Map(),
   trails: Map<LoadId, Trail> = Map(),
   meals: List<Meal> = [],
+  logbook: Logbook = Logbook(),
   room: Field,
   home: Field,
   food: Field,
@@ -105,10 +108,11 @@ pub fn World.step(edit self) {
 
 // A trail outlasts its load.
 fn World.keep_records(edit self) {
-  for load in @yard.loads {
+  for which, load in @yard.loads {
     @hauls[load.id].review(load, @roster, @home.at(load.pose.center))
     mark = Mark { pose: load.pose, mood: @hauls[load.id].mood, made: @tick }
     @trails.get_or_insert(load.id, Trail { shape: load.shape }).follow(mark)
+    @logbook.under_way[journey.number_of(load.id)].follow(load.pose, mark.mood, @memory_seconds, () => Snapshot(@yard, which, mark.mood, @roster, @ants))
   }
 
   for _, edit left in @trails { left.fade(@tick) }
@@ -142,13 +146,18 @@ fn World.dig_out_ants(edit self, room_before: Field) {
   }
 }
 
-pub fn World.add_load(edit self, shape: Frozen<Shape>, pose: Pose) -> LoadId? {
+// A cracker has a flavor of its own, unless it's given another's.
+pub fn World.add_load(edit self, shape: Frozen<Shape>, pose: Pose, origin: Origin = :fresh, flavor: Int? = none) -> LoadId? {
   id = try @yard.drop(shape, pose)
-  @hauls[id] = Haul(@yard.loads[@yard.loads.size - 1])
+  (which, number) = (@yard.loads.size - 1, journey.number_of(id))
+  @hauls[id] = Haul(@yard.loads[which])
+  if flavor is some(given) { @hauls[id].flavor = given }
+  @logbook.under_way[number] = Journey(number, origin, @hauls[id].flavor, @snapshot(which))
   id
 }
 
-pub fn World.remove_load(edit self, which: Size) {
+pub fn World.remove_load(edit self, which: Size, outcome: Outcome) {
+  @logbook.end(journey.number_of(@yard.loads[which].id), outcome, @snapshot(which))
   for carrier in @crew_of(@yard.loads[which].id) { carrying.let_go(edit self, carrier) }
   _ = @hauls.swap_remove(@yard.remove_load(which).id)
 }

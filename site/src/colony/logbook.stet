@@ -1,0 +1,29 @@
+// Every journey that's under way, and those that ended last.
+import ./journey { Journey, Outcome }
+import ./snapshot { Snapshot }
+
+const most_ended = 30
+
+// `under_way` goes by number, and `ended` is in the order that they ended.
+pub type Logbook {
+  pub under_way: Map<Int, Journey> = Map(),
+  pub readonly ended: List<Frozen<Journey>> = [],
+}
+
+pub fn Logbook.new() -> Logbook { Logbook {} }
+
+pub fn Logbook.end(edit self, number: Int, outcome: Outcome, take last: Snapshot) {
+  var finished = @under_way.swap_remove(number) else panic("each load has a journey")
+  finished.end(outcome, last)
+  if @ended.size == most_ended { _ = @ended.remove(0) }
+  @ended.push(Frozen.of(finished))
+}
+
+pub fn Logbook.find(self, number: Int) -> read Journey? {
+  if @under_way.get(number) is some(found) { return found }
+  (try @ended.first_where(other => other.number == number)).value
+}
+
+pub fn Logbook.newest_first(self) -> List<Int> {
+  (@under_way.keys() + @ended.map(other => other.number)).sorted().reversed()
+}
