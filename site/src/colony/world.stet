@@ -13,6 +13,7 @@ import ./foraging
 import ./haul { Haul }
 import ./journey { Journey, Origin, Outcome }
 import ./logbook { Logbook }
+import ./replay { Replay }
 import ./scenes { Scene }
 import ./slab
 import ./snapshot { Snapshot }
@@ -164,6 +165,14 @@ pub fn World.remove_load(edit self, which: Size, outcome: Outcome) {
 
 pub fn World.snapshot(self, which: Size) -> Snapshot {
   Snapshot(@yard, which, @hauls[@yard.loads[which].id].mood, @roster, @ants)
+}
+
+// The last moment of a journey that's under way is now.
+pub fn World.replay_of(self, number: Int) -> Replay? {
+  found = try @logbook.find(number)
+  if found.ending is some(ending) { return Replay(found, ending.last) }
+  which = @yard.loads.find_where(load => journey.number_of(load.id) == number) else panic("a journey that's under way has a load")
+  Replay(found, Frozen.of(@snapshot(which)))
 }
 
 pub fn World.crew_of(self, load: LoadId) -> List<AntId> {

@@ -1,0 +1,70 @@
+// A journey that's being watched. It has its own copy of the journey and its own clock, and no way
+// to reach the world.
+import ../rules/roster { Ticks }
+import ./journey { Journey, snapshot_spacing }
+import ./snapshot { Snapshot }
+import ./ticks { tick_seconds }
+import ./trail { Trail }
+
+// Its moments are the journey's snapshots, and then `last`. `shown` counts them from 0, and
+// `unspent` is the seconds for which that one has been playing.
+pub type Replay {
+  pub readonly journey: Journey,
+  last: Frozen<Snapshot>,
+  pub readonly shown: Size,
+  pub readonly is_paused: Bool = true,
+  pub readonly is_hurried: Bool = false,
+  unspent: F64 = 0,
+}
+  claim @shown <= @last_moment()
+
+// It opens paused, at its last moment.
+pub fn Replay.new(take journey: Journey, take last: Frozen<Snapshot>) -> Replay {
+  shown = journey.snapshots.size
+  Replay { journey, last, shown }
+}
+
+pub fn Replay.last_moment(self) -> Size { @journey.snapshots.size }
+
+pub fn Replay.age_at(self, moment: Size) -> Ticks { min(moment * snapshot_spacing, @journey.age) }
+
+pub fn Replay.age(self) -> Ticks { @age_at(@shown) }
+
+// Nothing is made up between two moments, so the cracker is only shown where it really was.
+pub fn Replay.snapshot(self) -> read Snapshot {
+  if @shown < @last_moment() { @journey.snapshots[@shown].value } else { @last.value }
+}
+
+pub fn Replay.chalk(self) -> Trail {
+  whole = @journey.chalk
+  Trail { shape: whole.shape, marks: whole.marks.filter(mark => mark.made <= @age()) }
+}
+
+pub fn Replay.seek(edit self, moment: Size) {
+  require moment <= @last_moment()
+
+  (@shown, @unspent) = (moment, 0)
+}
+
+// Play at the end starts it over.
+pub fn Replay.toggle_pause(edit self) {
+  if @is_paused and @shown == @last_moment() { @seek(0) }
+  @is_paused = not @is_paused
+}
+
+pub fn Replay.toggle_hurry(edit self) { @is_hurried = not @is_hurried }
+
+// It pauses when it comes to the end.
+pub fn Replay.advance(edit self, seconds: F64) {
+  if @is_paused { return }
+
+  @unspent += seconds
+  while @shown < @last_moment() {
+    gap = F64(@age_at(@shown + 1) - @age()) * tick_seconds
+    if @unspent < gap { return }
+    @unspent -= gap
+    @shown += 1
+  }
+
+  @is_paused = true
+}
