@@ -81,3 +81,59 @@ test "a scene opens with its journeys ten seconds old" {
   expect world.logbook.newest_first() == [1]
   expect journey_of(world, 1).age == 600 and journey_of(world, 1).ending is none
 }
+
+test "a journey that's tried again meets today's walls and today's memory" {
+  set_time_limit(3m)
+  var world = World.under_way(:bare, 4)
+  draw_square(edit world, 230, 95)
+  run_until_ended(edit world, 1)
+  lay_wall_across(edit world, 255)
+  world.memory_seconds = 5
+  tools.try_again(edit world, 1)
+  run_until_ended(edit world, 2)
+
+  (earlier, again) = (journey_of(world, 1), journey_of(world, 2))
+  expect again.origin == :again_of(1) and again.first().pose == earlier.first().pose
+  expect again.ending?.outcome == :gnawed and again.age > 70 * 60 and world.delivered == 1
+  expect again.memory == MemoryRange { lowest: 5, highest: 5 }
+  expect [3, 4].all(number => journey_of(world, number).origin == :half_of(2))
+}
+
+test "a cracker that fell by itself is tried again with its own shape, size, place and angle" {
+  var world = World.under_way(:piano, 5)
+  earlier = journey_of(world, 1)
+  expect earlier.first().pose.facing != vec2(1, 0)
+  tools.try_again(edit world, 1)
+
+  load = world.yard.loads[1]
+  expect load.shape == world.yard.loads[0].shape and load.pose == earlier.first().pose
+  expect world.hauls[1].flavor == world.hauls[0].flavor and journey_of(world, 1) == earlier
+}
+
+test "a cracker that's tried again lands clear of a pebble, and makes no row if it's refused" {
+  set_time_limit(3m)
+  var world = World.under_way(:bare, 4)
+  draw_square(edit world, 230, 95)
+  tap(edit world, :erase, 230, 95)
+  tap(edit world, :pebble, 230, 95)
+  tools.try_again(edit world, 1)
+  load = copy world.yard.loads[0]
+  expect 15 < (load.pose.center - vec2(230, 95)).length() < 30
+  expect not load.covers(vec2(230, 95)) and journey_of(world, 2).first().pose == load.pose
+
+  for k in 0..15 {
+    draw_square(edit world, F32(20 + k % 5 * 35), F32(30 + k / 5 * 60))
+  }
+
+  expect tools.try_again(edit world, 1) fails tools.Refusal.too_many_crackers
+  expect world.logbook.newest_first().size == 17
+}
+
+test "a cracker that's tried again is refused if it has no room" {
+  var world = World.under_way(:bare, 4)
+  draw_square(edit world, 100, 95)
+  tap(edit world, :erase, 100, 95)
+  for x in [F32(88), 112] { lay_wall_across(edit world, x) }
+  expect tools.try_again(edit world, 1) fails tools.Refusal.no_room
+  expect world.logbook.newest_first() == [1] and world.yard.loads.is_empty()
+}

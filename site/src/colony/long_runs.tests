@@ -118,6 +118,19 @@ test "sixteen crackers jammed against a solid wall stay apart, and no cracker or
   expect world.ants.count(ant => ant.at.x < 240) == shut_out
 }
 
+test "crackers that are tried again keep the rules, even where a wall now stands on their spot" {
+  set_time_limit(3m)
+  var world = World.under_way(:garden, 3)
+  spots = [1, 2].filter_map(number => world.logbook.find(number)?.first().pose.center)
+  tools.apply(edit world, Stroke { tool: :wall, path: spots })
+  for number in [1, 2, 3, 4, 5, 1, 6] {
+    tools.try_again(edit world, number)
+    run_checked(edit world, 3)
+  }
+
+  expect world.logbook.find(12)?.origin == :again_of(6)
+}
+
 // With each of these seeds, a crew used to shove a fresh half into its neighbor.
 test "jagged crackers that are gnawed up behind a slanting wall stay apart" {
   set_time_limit(3m)

@@ -75,6 +75,15 @@ fn drop_cracker(edit world: World, stroke: Stroke) {
   if dropping.drop_near(edit world, cracker, Pose { center }) is none { fail Refusal.no_room }
 }
 
+// Drops the cracker of a journey that's in the logbook, as it lay when that journey began.
+pub fn try_again(edit world: World, number: Int) {
+  if world.yard.loads.size >= most_crackers { fail Refusal.too_many_crackers }
+  earlier = world.logbook.find(number) else panic("only a journey that's listed can be tried again")
+  (first, flavor) = (copy earlier.first(), earlier.flavor)
+  landed = dropping.drop_near(edit world, first.shape, first.pose, origin: :again_of(number), flavor: flavor)
+  if landed is none { fail Refusal.no_room }
+}
+
 // The wall is left out wherever it would cross a cracker or the nest, or leave the slab.
 fn build_wall(edit yard: Yard, path: [Vec2]) {
   pieces = stretches_of(
