@@ -78,7 +78,8 @@ fn gnaw_in_two(edit world: World, which: Size) -> Bool {
   flavor = world.hauls[load.id].flavor
   world.remove_load(which, :gnawed)
   for (piece, pose) in pieces {
-    id = world.add_load(piece, pose, origin: :half_of(journey.number_of(load.id)), flavor: flavor) else panic("the yard said that it had room")
+    id = world.add_load(piece, pose, origin: :half_of(journey.number_of(load.id)), flavor: flavor)
+      else panic("the yard said that it had room")
     world.hauls[id].falling = 0
   }
 

@@ -38,8 +38,12 @@ pub type Journey {
   // There's a snapshot from its first moment, and one from each fifth of a second since.
   claim @snapshots.size == @age / snapshot_spacing + 1
   // The five times add up to the whole.
-  claim @spent_while(:led) + @spent_while(:lost) + @spent_while(:arguing)
-    + @spent_while(:discovering) + @spent_while(:waiting) == @age
+  claim @spent_while(:led)
+      + @spent_while(:lost)
+      + @spent_while(:arguing)
+      + @spent_while(:discovering)
+      + @spent_while(:waiting)
+    == @age
 
 pub fn Journey.new(number: Int, origin: Origin, flavor: Int, take first: Snapshot) -> Journey {
   (chalk, center) = (Trail { shape: first.shape }, first.pose.center)

@@ -113,7 +113,12 @@ fn World.keep_records(edit self) {
     @hauls[load.id].review(load, @roster, @home.at(load.pose.center))
     mark = Mark { pose: load.pose, mood: @hauls[load.id].mood, made: @tick }
     @trails.get_or_insert(load.id, Trail { shape: load.shape }).follow(mark)
-    @logbook.under_way[journey.number_of(load.id)].follow(load.pose, mark.mood, @memory_seconds, () => Snapshot(@yard, which, mark.mood, @roster, @ants))
+    @logbook.under_way[journey.number_of(load.id)].follow(
+      load.pose,
+      mark.mood,
+      @memory_seconds,
+      () => Snapshot(@yard, which, mark.mood, @roster, @ants),
+    )
   }
 
   for _, edit left in @trails { left.fade(@tick) }
@@ -148,7 +153,13 @@ fn World.dig_out_ants(edit self, room_before: Field) {
 }
 
 // A cracker has a flavor of its own, unless it's given another's.
-pub fn World.add_load(edit self, shape: Frozen<Shape>, pose: Pose, origin: Origin = :fresh, flavor: Int? = none) -> LoadId? {
+pub fn World.add_load(
+  edit self,
+  shape: Frozen<Shape>,
+  pose: Pose,
+  origin: Origin = :fresh,
+  flavor: Int? = none,
+) -> LoadId? {
   id = try @yard.drop(shape, pose)
   (which, number) = (@yard.loads.size - 1, journey.number_of(id))
   @hauls[id] = Haul(@yard.loads[which])
@@ -171,7 +182,8 @@ pub fn World.snapshot(self, which: Size) -> Snapshot {
 pub fn World.replay_of(self, number: Int) -> Replay? {
   found = try @logbook.find(number)
   if found.ending is some(ending) { return Replay(found, ending.last) }
-  which = @yard.loads.find_where(load => journey.number_of(load.id) == number) else panic("a journey that's under way has a load")
+  which = @yard.loads.find_where(load => journey.number_of(load.id) == number)
+    else panic("a journey that's under way has a load")
   Replay(found, Frozen.of(@snapshot(which)))
 }
 
