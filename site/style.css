@@ -10,6 +10,8 @@ main > * > p { margin: 0; line-height: 1.2; }
 
 h1 { margin: 0; font-size: 1.35rem; font-style: italic; font-weight: 500; color: #f7d183; white-space: nowrap; }
 
+/* The list stands beside the stage, or below it, so it never covers anything. */
+.middle { display: grid; grid-template: minmax(0, 1fr) / minmax(0, 1fr) auto; min-height: 0; }
 .stage { position: relative; display: grid; place-items: center; overflow: hidden; }
 canvas { position: absolute; inset: 0; width: 100%; height: 100%; touch-action: none; cursor: crosshair; }
 
@@ -34,6 +36,23 @@ footer [aria-pressed="true"] { background: #f7d183; color: #2a1c05; }
 .legend, .tag { position: absolute; padding: 0.1rem 0.8rem; border-radius: 1rem; background: #11170fd0; font-size: 0.8rem; pointer-events: none; }
 .mood::before { content: ""; display: inline-block; width: 0.75em; height: 0.75em; margin-right: 0.4em; border: 2px solid; border-radius: 50%; }
 
+.journeys { width: min(23rem, 50vw); padding: 0 0.8rem; overflow-y: auto; outline-offset: -2px; font-variant-numeric: tabular-nums; }
+.journeys tbody tr { display: flex; flex-wrap: wrap; align-items: center; gap: 0.2rem 0.5rem; padding: 0.5rem 0; }
+.journeys tbody tr > * { display: flex; flex: none; align-items: center; gap: 0.3rem; order: 1; width: auto; min-height: 0; margin: 0; padding: 0; }
+.journeys tbody .standing { flex: 1 1 0; flex-direction: column; align-items: start; justify-content: center; gap: 0; line-height: 1.15; white-space: normal; }
+.journeys tbody .figure { order: 3; margin-right: 0.3rem; font-size: 0.8rem; }
+.journeys tbody .moods { display: block; order: 4; flex-basis: 100%; }
+.journeys tbody :is(.standing, .moods)::before, .journeys tbody .standing::after { display: none; }
+.journeys tbody .figure::before { position: static; width: auto; margin: 0; font-size: inherit; }
+.journeys tbody tr::after { content: ""; order: 2; flex-basis: 100%; }
+.journeys polygon { fill: #f7d183; }
+.journeys svg { width: 1.8rem; height: 1.8rem; }
+.journeys .waiting { color: #a3a9b1; }
+.bar { display: flex; height: 0.5rem; border-radius: 0.25rem; overflow: hidden; background: #ffffff14; }
+.bar i { background: currentColor; }
+.times { display: grid; grid-template-columns: repeat(3, auto); justify-content: space-between; gap: 0 0.5rem; margin: 0.2rem 0 0; padding: 0; list-style: none; font-size: 0.75rem; }
+.times li { margin: 0; }
+
 /* These are the colors in picture/chalk.stet. */
 .waiting { color: #dde4ee; }
 .led { color: #ffd766; }
@@ -47,7 +66,14 @@ footer [aria-pressed="true"] { background: #f7d183; color: #2a1c05; }
   .legend { top: 0.2rem; bottom: auto; }
 }
 
+@media (max-width: 560px) and (orientation: portrait) {
+  .middle { grid-template: minmax(0, 1fr) auto / 100%; }
+  .journeys { width: auto; height: 32dvh; }
+}
+
 @media (max-width: 480px) {
+  .tally { gap: 0.5rem; }
+  .journeys-button svg { display: none; }
   h1 { font-size: 1.1rem; }
   .tools svg { display: none; }
   .legend { gap: 0.5rem; font-size: 0.68rem; }

@@ -3,6 +3,7 @@ import widgets/toasts
 import widgets/tooltips
 import ./page/dials { Dials }
 import ./page/help { Help }
+import ./page/journeys { Journeys }
 import ./page/masthead { Masthead }
 import ./page/stage { Stage }
 import ./page/toolbar { Toolbar }
@@ -10,7 +11,7 @@ import ./page/toolbar { Toolbar }
 view Page() {
   <main class="dark" on.keydown={help.press_key(event)}>
     <Masthead/>
-    <Stage/>
+    <div class="middle"><Stage/><Journeys/></div>
     <footer><Toolbar/><Dials/><Help/></footer>
     <toasts.ToastList/>
     <tooltips.Tooltips/>

@@ -7,7 +7,7 @@ import ./colony/world { World }
 import ./looking {
   begin_stroke, color_at, color_under, count_around, is_ant, is_black, is_blue_chalk, is_brick,
   is_cracker, is_glowing, is_green_chalk, is_moss, is_pebble, is_pink_chalk, is_slate, is_soil,
-  is_yellow_chalk, look, open_page, pixel_of, point_at, use_tool,
+  is_yellow_chalk, look, open_page, open_paused_on_bare_slab, pixel_of, point_at, use_tool,
 }
 
 with test_tabs
@@ -184,15 +184,6 @@ test "a pinch zooms in, and drops no cracker" {
 
   // The hole now reaches to where the mound was.
   expect count_around(tab, 288, 95, 10, is_black) == 90
-}
-
-fn open_paused_on_bare_slab() -> BrowserTab {
-  tab = open_page()
-  tab.click("Pause")
-  tab.click("Pebble garden")
-  tab.click("Bare slab")
-  wait(50ms)
-  tab
 }
 
 // A finger draws a square that takes 11 ants to lift, and `meanwhile` is called at each corner.

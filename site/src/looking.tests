@@ -12,6 +12,15 @@ pub fn open_page() -> BrowserTab {
   tab
 }
 
+pub fn open_paused_on_bare_slab() -> BrowserTab {
+  tab = open_page()
+  tab.click("Pause")
+  tab.click("Pebble garden")
+  tab.click("Bare slab")
+  wait(50ms)
+  tab
+}
+
 pub fn look(tab: BrowserTab) {
   tab.set_gpu_drawing(true)
   wait(35ms)
@@ -76,4 +85,9 @@ pub fn use_tool(tab: BrowserTab, tool: Str, path: [(F64, F64)]) {
   tab.click(tool)
   begin_stroke(tab, path)
   tab.pointer_up()
+}
+
+pub fn draw_square(tab: BrowserTab, x: F64, y: F64) {
+  corners = [(x - 10, y - 10), (x + 10, y - 10), (x + 10, y + 10), (x - 10, y + 10)]
+  use_tool(tab, "Cracker", corners + corners[..1])
 }

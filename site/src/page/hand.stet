@@ -1,5 +1,6 @@
 // Turns the pointer's events into strokes of the chosen tool. The wheel, a second finger or another
 // mouse button moves the view instead.
+import page
 import shading { Vec2, vec2 }
 import extra/gestures { Motion }
 import ../colony/tools { Stroke, Tool }
@@ -51,7 +52,9 @@ fn place_of(event: PointerEvent) -> Vec2 { @sight.place_under(vec2(F32(event.x),
 // ## The view
 
 pub fn fit_to(window: Vec2) {
-  if window != @sight.window { @sight.resize(window) }
+  if window == @sight.window { return }
+  room = page.rect(".middle") else panic("the stage is in the middle of the page")
+  @sight.resize(window, is_upright: room.height > room.width)
 }
 
 pub fn turn_wheel(event: PointerEvent) { @sight.follow(gestures.wheel(event, always_zooms: true)) }

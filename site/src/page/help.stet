@@ -4,9 +4,10 @@ import widgets/dialog
 import widgets/shortcuts { Command }
 import ../colony/tools { Tool }
 import ./hand
+import ./journeys
 import ./session
 
-type Action = pick_up(Tool) | pause | hurry | explain
+type Action = pick_up(Tool) | pause | hurry | list | explain
 
 const commands = [
   Command { id: Action.pick_up(:cracker), label: "Cracker", keys: "c" },
@@ -16,6 +17,7 @@ const commands = [
   Command { id: Action.pick_up(:erase), label: "Erase", keys: "e" },
   Command { id: Action.pause, label: "Pause or play", keys: "p" },
   Command { id: Action.hurry, label: "Fast forward", keys: "f" },
+  Command { id: Action.list, label: "Show or hide the journeys", keys: "j" },
   Command { id: Action.explain, label: "Help", keys: "?" },
 ]
 
@@ -28,6 +30,7 @@ pub fn press_key(event: KeyEvent) {
     :pick_up(tool) => hand.pick_up(tool)
     :pause => session.toggle_pause()
     :hurry => session.toggle_hurry()
+    :list => journeys.toggle()
     :explain => @is_open = true
   }
 }

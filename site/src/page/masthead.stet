@@ -1,7 +1,8 @@
-// The top of the page: the choice of scene, and how the colony is doing.
+// The top of the page: the choice of scene, how the colony is doing, and the way to its journeys.
 import icons { Icon }
 import widgets/menus
 import ../colony/scenes { Scene }
+import ./journeys { JourneysButton }
 import ./session
 
 pub view Masthead() {
@@ -27,5 +28,6 @@ pub view Masthead() {
       <li><b>"{@tally.leading}"</b> " leading"</li>
       <li><b>"{@tally.delivered}"</b> " brought home"</li>
     </ul>
+    <JourneysButton/>
   </header>
 }

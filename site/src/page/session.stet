@@ -41,8 +41,16 @@ pub fn toggle_hurry() { @is_hurried = not @is_hurried }
 
 pub fn apply(stroke: Stroke) {
   tools.apply(edit @current, stroke) catch refusal { toasts.show(explain(refusal)) }
+  land_crackers_if_paused()
+}
 
-  // While time stands still, a new cracker would otherwise hang unseen in the air.
+pub fn try_again(number: Int) {
+  tools.try_again(edit @current, number) catch refusal { toasts.show(explain(refusal)) }
+  land_crackers_if_paused()
+}
+
+// While time stands still, a new cracker would otherwise hang unseen in the air.
+fn land_crackers_if_paused() {
   if @is_paused {
     for _, edit haul in @current.hauls { haul.falling = 0 }
   }

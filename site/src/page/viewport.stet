@@ -13,21 +13,21 @@ pub type Viewport {
   pub readonly window: Vec2 = vec2(1, 1),
   pub readonly zoom: F32 = 1,
   center: Vec2 = slab.size / 2,
+  is_upright: Bool = false,
 }
 
 pub fn Viewport.new() -> Viewport { Viewport {} }
 
-// The ants would be specks if an upright phone showed the whole slab, so it starts zoomed in.
-pub fn Viewport.resize(edit self, window: Vec2) {
-  if is_upright(window) != is_upright(@window) {
-    @zoom = if is_upright(window) { 2.4 } else { 1 }
+// The ants would be specks if an upright phone showed the whole slab, so it starts zoomed in. The
+// window's own shape doesn't say how the phone is held, since the list may take part of it.
+pub fn Viewport.resize(edit self, window: Vec2, is_upright: Bool = false) {
+  if is_upright != @is_upright {
+    @zoom = if is_upright { 2.4 } else { 1 }
   }
 
-  @window = window.max(vec2(1, 1))
+  (@window, @is_upright) = (window.max(vec2(1, 1)), is_upright)
   @keep_slab_in_view()
 }
-
-fn is_upright(window: Vec2) -> Bool { window.y > window.x }
 
 // What was under the gesture stays under it.
 pub fn Viewport.follow(edit self, motion: Motion) {

@@ -1,0 +1,122 @@
+// These work the list of journeys. Places are in millimeters on the slab.
+import test_tabs { BrowserTab, becomes_true, css, open_tab, role, wait }
+import ../colony/world { World }
+import ../looking { draw_square, open_page, open_paused_on_bare_slab, use_tool }
+
+with test_tabs
+
+fn numbers(tab: BrowserTab) -> List<Text> { tab.texts(css(".journeys .name b")) }
+
+fn standings(tab: BrowserTab) -> List<Text> { tab.texts(css(".journeys .standing div")) }
+
+// The time, the distance and the memory of each row in turn.
+fn figures(tab: BrowserTab) -> List<Text> { tab.texts(css(".journeys tbody .figure")) }
+
+fn number_in(text: Str) -> F64 {
+  text.split(' ').list().filter_map(word => word.to_float()).first() else panic("it has no number")
+}
+
+test "the button or J shows and hides the list, whose rows are the world's, newest first" {
+  tab = open_tab("/")
+  expect numbers(tab).is_empty()
+  tab.click("Journeys")
+  expect numbers(tab) == ["5", "4", "3", "2", "1"]
+  expect tab.attribute("Journeys", "aria-expanded") == "true"
+
+  // The page's world is made from a fixed seed, so a twin of it has the same journeys.
+  twin = World.under_way(:garden, 3)
+  trip = twin.logbook.find(5) else panic("the garden opens with five crackers")
+  expect figures(tab)[..3] == ["10.0 s", "{(trip.traveled / 10).to_fixed(1)} cm", "3.0 s"]
+  named = [
+    ("led", Mood.led),
+    ("going by feel", Mood.lost),
+    ("arguing", Mood.arguing),
+    ("finding a way", Mood.discovering),
+    ("waiting for ants", Mood.waiting),
+  ]
+  whole_bar = tab.bounding_boxes(css(".bar"))[0]
+  for k, (words, mood) in named {
+    seconds = F64(trip.spent_while(mood)) / 60
+    expect tab.texts(css(".times li"))[k] == "{words} {seconds.to_fixed(1)} s"
+    if seconds == 0 { continue }
+    part = tab.bounding_box(css(".journeys tbody tr:first-child .bar .{mood.name}"))
+    expect (part.width / whole_bar.width).is_near(seconds / 10, 0.005)
+  }
+
+  // No two of the five crackers are alike.
+  outlines = List.filled_by(
+    5,
+    k => tab.attribute(css("[aria-label='Shape of cracker {k + 1}'] polygon"), "points"),
+  )
+  expect Set.of(outlines).size == 5
+  expect outlines[4]?.split(' ').list().size == trip.first().shape.points.size
+
+  tab.press("j")
+  expect numbers(tab).is_empty()
+  tab.press("j")
+  expect numbers(tab).size == 5
+}
+
+test "a row follows its cracker home, and counts only the memory under which time passed" {
+  set_time_limit(5m)
+  tab = open_paused_on_bare_slab()
+  tab.click("Journeys")
+  wait(50ms)
+  expect tab.has_text(css(".journeys"), "Draw a cracker on the slab")
+  draw_square(tab, 230, 95)
+  expect standings(tab) == ["under way"] and figures(tab) == ["0.0 s", "0.0 cm", "–"]
+
+  tab.type("Memory", "5")
+  tab.click("Fast forward")
+  tab.click("Play")
+  expect becomes_true(15s, () => standings(tab) == ["home"])
+  expect tab.texts(css(".tally li"))[2] == "1 brought home"
+  [time, distance, memory] = figures(tab) else panic("a row has three figures")
+  expect memory == "5.0 s" and number_in(distance) >= 4 and number_in(time) > 3
+  expect tab.texts(css(".times li")).sum(text => number_in(text)).is_near(number_in(time), 0.3)
+
+  tab.click("Try again: journey 1")
+  wait(100ms)
+  tab.type("Memory", "1")
+  wait(100ms)
+  expect numbers(tab) == ["2", "1"] and tab.texts(css(".standing small")) == ["again of 1"]
+  expect figures(tab)[2..] == ["1.0 to 5.0 s", time, distance, memory]
+}
+
+test "an erased cracker can be tried again until the ants have their jaws full" {
+  set_time_limit(5m)
+  tab = open_paused_on_bare_slab()
+  draw_square(tab, 230, 95)
+  use_tool(tab, "Erase", [(230, 95)])
+  use_tool(tab, "Pebble", [(230, 95)])
+  tab.click("Journeys")
+  wait(50ms)
+  expect standings(tab) == ["erased"] and figures(tab)[0] == "0.0 s"
+
+  for _ in 0..3 { tab.click("Try again: journey 1") }
+  for k in 0..13 { draw_square(tab, F64(20 + k % 5 * 35), F64(30 + k / 5 * 60)) }
+  expect numbers(tab).size == 17 and tab.count(css(".toast")) == 0
+  tab.click("Try again: journey 1")
+  expect tab.is_visible("The ants have their jaws full. Let them finish a cracker first.")
+  expect numbers(tab).size == 17
+}
+
+test "the list has the 30 that ended last, and a scene starts it again" {
+  set_time_limit(5m)
+  tab = open_paused_on_bare_slab()
+  tab.click("Journeys")
+  wait(50ms)
+  draw_square(tab, 60, 95)
+  square = tab.attribute(css(".journeys polygon"), "points")
+  for _ in 0..31 {
+    draw_square(tab, 230, 95)
+    use_tool(tab, "Erase", [(230, 95)])
+  }
+
+  expect numbers(tab) == List.filled_by(30, k => "{32 - k}") + ["1"]
+
+  tab.click(css(".scenes"))
+  tab.click("Piano movers")
+  expect numbers(tab) == ["1"] and standings(tab) == ["under way"] and figures(tab)[0] == "10.0 s"
+  expect tab.attribute(css(".journeys polygon"), "points") != square
+}
