@@ -11,12 +11,12 @@ main > * > p { margin: 0; line-height: 1.2; }
 h1 { margin: 0; font-size: 1.35rem; font-style: italic; font-weight: 500; color: #f7d183; white-space: nowrap; }
 
 /* The list stands beside the stage, or below it, so it never covers anything. */
-.middle { display: grid; grid-template: minmax(0, 1fr) / minmax(0, 1fr) auto; min-height: 0; }
-.stage { position: relative; display: grid; place-items: center; overflow: hidden; }
+.middle { display: grid; grid-template: "stage list" minmax(0, 1fr) "replay list" auto / minmax(0, 1fr) auto; min-height: 0; }
+.stage { grid-area: stage; position: relative; display: grid; place-items: center; overflow: hidden; }
 canvas { position: absolute; inset: 0; width: 100%; height: 100%; touch-action: none; cursor: crosshair; }
 
 .tools { flex: none; }
-footer [aria-pressed="true"] { background: #f7d183; color: #2a1c05; }
+footer [aria-pressed="true"], .journeys [aria-current="true"] { background: #f7d183; color: #2a1c05; }
 .hint { flex: 1; color: #e8dfc8; }
 
 .toasts { --toasts-inset: auto 1rem 4.5rem auto; }
@@ -36,9 +36,9 @@ footer [aria-pressed="true"] { background: #f7d183; color: #2a1c05; }
 .legend, .tag { position: absolute; padding: 0.1rem 0.8rem; border-radius: 1rem; background: #11170fd0; font-size: 0.8rem; pointer-events: none; }
 .mood::before { content: ""; display: inline-block; width: 0.75em; height: 0.75em; margin-right: 0.4em; border: 2px solid; border-radius: 50%; }
 
-.journeys { width: min(23rem, 50vw); padding: 0 0.8rem; overflow-y: auto; outline-offset: -2px; font-variant-numeric: tabular-nums; }
+.journeys { grid-area: list; width: min(23rem, 50vw); padding: 0 0.8rem; overflow-y: auto; outline-offset: -2px; font-variant-numeric: tabular-nums; }
 .journeys tbody tr { display: flex; flex-wrap: wrap; align-items: center; gap: 0.2rem 0.5rem; padding: 0.5rem 0; }
-.journeys tbody tr > * { display: flex; flex: none; align-items: center; gap: 0.3rem; order: 1; width: auto; min-height: 0; margin: 0; padding: 0; }
+.journeys tbody tr > * { display: flex; flex: none; align-self: center; align-items: center; gap: 0.3rem; order: 1; width: auto; min-height: 0; margin: 0; padding: 0; }
 .journeys tbody .standing { flex: 1 1 0; flex-direction: column; align-items: start; justify-content: center; gap: 0; line-height: 1.15; white-space: normal; }
 .journeys tbody .figure { order: 3; margin-right: 0.3rem; font-size: 0.8rem; }
 .journeys tbody .moods { display: block; order: 4; flex-basis: 100%; }
@@ -52,6 +52,15 @@ footer [aria-pressed="true"] { background: #f7d183; color: #2a1c05; }
 .bar i { background: currentColor; }
 .times { display: grid; grid-template-columns: repeat(3, auto); justify-content: space-between; gap: 0 0.5rem; margin: 0.2rem 0 0; padding: 0; list-style: none; font-size: 0.75rem; }
 .times li { margin: 0; }
+
+.replaying::after { content: ""; position: absolute; inset: 0; border: 3px solid #f7d183; pointer-events: none; }
+.replaying canvas { cursor: grab; }
+.replay { grid-area: replay; display: grid; grid-template: "title title crew crew" "back slider slider time" / auto auto minmax(0, 1fr) auto; align-items: center; gap: 0.2rem 0.6rem; padding: 0.4rem 0.8rem; background: #33290f; white-space: nowrap; font-variant-numeric: tabular-nums; }
+.replay h2 { grid-area: title; margin: 0; font-size: 1rem; color: #f7d183; }
+.replay p { grid-area: crew; margin: 0; text-align: right; font-size: 0.85rem; }
+.replay button { grid-area: back; }
+.replay input { grid-area: slider; width: 100%; min-width: 0; }
+.replay time { grid-area: time; min-width: 15ch; text-align: right; font-size: 0.85rem; }
 
 /* These are the colors in picture/chalk.stet. */
 .waiting { color: #dde4ee; }
@@ -67,8 +76,9 @@ footer [aria-pressed="true"] { background: #f7d183; color: #2a1c05; }
 }
 
 @media (max-width: 560px) and (orientation: portrait) {
-  .middle { grid-template: minmax(0, 1fr) auto / 100%; }
+  .middle { grid-template: "stage" minmax(0, 1fr) "replay" auto "list" auto / 100%; }
   .journeys { width: auto; height: 32dvh; }
+  .replay + .journeys { height: 18dvh; }
 }
 
 @media (max-width: 480px) {

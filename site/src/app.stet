@@ -7,11 +7,12 @@ import ./page/journeys { Journeys }
 import ./page/masthead { Masthead }
 import ./page/stage { Stage }
 import ./page/toolbar { Toolbar }
+import ./page/watching { ReplayBar }
 
 view Page() {
   <main class="dark" on.keydown={help.press_key(event)}>
     <Masthead/>
-    <div class="middle"><Stage/><Journeys/></div>
+    <div class="middle"><Stage/><ReplayBar/><Journeys/></div>
     <footer><Toolbar/><Dials/><Help/></footer>
     <toasts.ToastList/>
     <tooltips.Tooltips/>

@@ -11,6 +11,7 @@ pub const snapshot_spacing = ticks_a_second / 5
 
 // Loads are counted from 0 as they appear, and their journeys from 1.
 pub fn number_of(load: LoadId) -> Int { load + 1 }
+pub fn load_of(number: Int) -> LoadId { number - 1 }
 
 pub type Origin = fresh | half_of(Int) | again_of(Int)
 pub type Outcome = home | gnawed | eaten | erased

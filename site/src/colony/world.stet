@@ -182,7 +182,7 @@ pub fn World.snapshot(self, which: Size) -> Snapshot {
 pub fn World.replay_of(self, number: Int) -> Replay? {
   found = try @logbook.find(number)
   if found.ending is some(ending) { return Replay(found, ending.last) }
-  which = @yard.loads.find_where(load => journey.number_of(load.id) == number)
+  which = @yard.loads.find_where(load => load.id == journey.load_of(number))
     else panic("a journey that's under way has a load")
   Replay(found, Frozen.of(@snapshot(which)))
 }

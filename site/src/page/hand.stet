@@ -1,5 +1,5 @@
 // Turns the pointer's events into strokes of the chosen tool. The wheel, a second finger or another
-// mouse button moves the view instead.
+// mouse button moves the view instead, and so does any drag in a replay.
 import page
 import shading { Vec2, vec2 }
 import extra/gestures { Motion }
@@ -22,7 +22,7 @@ pub fn pick_up(chosen: Tool) { @tool = chosen }
 pub fn press(event: PointerEvent) {
   @pointers.press(event)
   @last_pressed = event.id
-  is_drawing = event.button == 0 and @pointers.count() == 1
+  is_drawing = event.button == 0 and @pointers.count() == 1 and not session.is_watching
   @stroke = if is_drawing { Stroke { tool: @tool, path: [place_of(event)] } } else { none }
 }
 

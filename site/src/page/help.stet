@@ -6,8 +6,9 @@ import ../colony/tools { Tool }
 import ./hand
 import ./journeys
 import ./session
+import ./watching
 
-type Action = pick_up(Tool) | pause | hurry | list | explain
+type Action = pick_up(Tool) | pause | hurry | list | go_back | explain
 
 const commands = [
   Command { id: Action.pick_up(:cracker), label: "Cracker", keys: "c" },
@@ -18,6 +19,7 @@ const commands = [
   Command { id: Action.pause, label: "Pause or play", keys: "p" },
   Command { id: Action.hurry, label: "Fast forward", keys: "f" },
   Command { id: Action.list, label: "Show or hide the journeys", keys: "j" },
+  Command { id: Action.go_back, label: "Leave a replay", keys: "escape" },
   Command { id: Action.explain, label: "Help", keys: "?" },
 ]
 
@@ -25,12 +27,14 @@ var listener = shortcuts.Listener()
 var is_open = false
 
 pub fn press_key(event: KeyEvent) {
-  wanted = @listener.press(event, commands) else return
+  usable = commands.filter(command => command.id != :go_back or session.is_watching)
+  wanted = @listener.press(event, usable) else return
   match wanted {
     :pick_up(tool) => hand.pick_up(tool)
     :pause => session.toggle_pause()
     :hurry => session.toggle_hurry()
     :list => journeys.toggle()
+    :go_back => watching.go_back()
     :explain => @is_open = true
   }
 }

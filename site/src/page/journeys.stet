@@ -152,7 +152,18 @@ view Moods(spent: List<Int>) {
   </ul>
 }
 
+pub fn watch_button(number: Int) -> HtmlName { "watch-{number}" }
+
 view Actions(number: Int) {
+  <button
+    id={watch_button(number)}
+    class="small"
+    aria-label="Watch journey {number}"
+    aria-current={session.replay?.journey.number == number}
+    on.click={session.watch(number)}
+  >
+    "Watch"
+  </button>
   <button
     class="small"
     aria-label="Try again: journey {number}"

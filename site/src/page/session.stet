@@ -1,5 +1,7 @@
-// The world that the page is showing. It's kept apart from the GPU, so it outlasts losing that.
+// The world that the page is showing, and any replay. They're kept apart from the GPU, so they
+// outlast losing that.
 import widgets/toasts
+import ../colony/replay { Replay }
 import ../colony/scenes { Scene }
 import ../colony/ticks { tick_seconds }
 import ../colony/tools { Refusal, Stroke }
@@ -10,8 +12,14 @@ const first_seed = 3
 // Each start has a seed of its own, so the pebbles fall differently.
 pub var seed = first_seed
 pub var current = World.under_way(:garden, first_seed)
-pub var is_paused = false
-pub var is_hurried = false
+var is_world_paused = false
+var is_world_hurried = false
+
+// While there's a replay, the world stands still, and Pause and Fast forward are the replay's.
+pub var replay: Replay? = none
+pub live is_watching = @replay is not none
+pub live is_paused = @replay?.is_paused else @is_world_paused
+pub live is_hurried = @replay?.is_hurried else @is_world_hurried
 
 // Time that has passed, but isn't yet a whole tick.
 var unspent = tick_seconds / 4.0
@@ -20,7 +28,10 @@ pub fn advance(seconds: F64) {
   if @is_paused { return }
 
   // A hidden tab gets no frames, so the gap is limited.
-  @unspent += min(seconds, 3 * tick_seconds) * if @is_hurried { 4 } else { 1 }
+  passed = min(seconds, 3 * tick_seconds) * if @is_hurried { 4 } else { 1 }
+  if edit @replay is some(watched) { return watched.advance(passed) }
+
+  @unspent += passed
   while @unspent >= tick_seconds {
     @current.step()
     @unspent -= tick_seconds
@@ -29,22 +40,39 @@ pub fn advance(seconds: F64) {
 
 pub fn start(scene: Scene) {
   memory = @current.memory_seconds
+  leave_replay()
   @seed += 1
   @current = World.under_way(scene, @seed, memory_seconds: memory)
 }
 
 pub fn set_memory(seconds: F64) { @current.memory_seconds = F32(seconds) }
 
-pub fn toggle_pause() { @is_paused = not @is_paused }
+pub fn toggle_pause() {
+  if edit @replay is some(watched) { return watched.toggle_pause() }
+  @is_world_paused = not @is_world_paused
+}
 
-pub fn toggle_hurry() { @is_hurried = not @is_hurried }
+pub fn toggle_hurry() {
+  if edit @replay is some(watched) { return watched.toggle_hurry() }
+  @is_world_hurried = not @is_world_hurried
+}
+
+pub fn watch(number: Int) { @replay = @current.replay_of(number) }
+
+pub fn seek(moment: Size) {
+  if edit @replay is some(watched) { watched.seek(moment) }
+}
+
+pub fn leave_replay() { @replay = none }
 
 pub fn apply(stroke: Stroke) {
+  if @is_watching { return }
   tools.apply(edit @current, stroke) catch refusal { toasts.show(explain(refusal)) }
   land_crackers_if_paused()
 }
 
 pub fn try_again(number: Int) {
+  leave_replay()
   tools.try_again(edit @current, number) catch refusal { toasts.show(explain(refusal)) }
   land_crackers_if_paused()
 }

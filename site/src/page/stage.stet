@@ -39,12 +39,16 @@ task play {
 
     graphics.resize_to_display(canvas)
     hand.fit_to(vec2(F32(canvas.client_width), F32(canvas.client_height)))
-    artist.draw(canvas, session.current, hand.sight.camera(), hand.stroke)
+    if session.replay is some(replay) {
+      artist.draw_replay(canvas, replay, hand.sight.camera())
+    } else {
+      artist.draw(canvas, session.current, hand.sight.camera(), hand.stroke)
+    }
   }
 }
 
 pub view Stage() {
-  <div class="stage">
+  <div class="stage" class.replaying={session.is_watching}>
     <canvas
       role="img"
       aria-label="Ants carry crackers between pebbles and walls, to their nest on a slab of slate."
@@ -59,7 +63,7 @@ pub view Stage() {
       on.contextmenu={event.prevent_default()}
       on.keydown={hand.steer_by_key(event)}
     ></canvas>
-    if @has_gpu == true { <Tags/> }
+    if @has_gpu == true and not session.is_watching { <Tags/> }
     <Legend/>
     <buttons.Buttons
       can_zoom_in={hand.sight.zoom < closest_zoom}

@@ -2,6 +2,7 @@
 import icons { Icon }
 import ../colony/tools { Tool }
 import ./hand
+import ./session
 
 table label_of(tool: Tool) -> Str {
   :cracker => "Cracker"
@@ -36,5 +37,11 @@ pub view Toolbar() {
       </button>
     }
   </div>
-  <p class="hint">{hint_for(hand.tool)}</p>
+  <p class="hint">
+    if session.is_watching {
+      "Tools do nothing in a replay. Go back to use them."
+    } else {
+      {hint_for(hand.tool)}
+    }
+  </p>
 }

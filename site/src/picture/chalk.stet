@@ -26,7 +26,8 @@ data Stamp { pose: Pose, color: Rgba }
 // `depth` is how far a place on the ribbon is inside the rim.
 data Dust { at: Vec2, depth: F32 }
 
-pub fn draw(edit pass: RenderPass, trail: Trail, now: Ticks, lens: Lens) {
+// The chalk has faded until `now`, or not at all if that's none.
+pub fn draw(edit pass: RenderPass, trail: Trail, now: Ticks?, lens: Lens) {
   points = trail.shape.points
   rim = gpu.Buffer.of(List.filled_by(points.size + 1, k => shape.handle_at(points, k)))
   stamps = gpu.Buffer.of(stamps_of(trail, now))
@@ -47,12 +48,12 @@ pub fn draw(edit pass: RenderPass, trail: Trail, now: Ticks, lens: Lens) {
 }
 
 // One mood's color runs a little way into the next's.
-fn stamps_of(trail: Trail, now: Ticks) -> List<Stamp> {
+fn stamps_of(trail: Trail, now: Ticks?) -> List<Stamp> {
   var stamps = List<Stamp>()
   for mark in trail.marks {
     own = srgb(color_of(mark.mood))
     color = own.mix(stamps.last()?.color.rgb() else own, 0.3)
-    life = 1 - F32(now - mark.made) / mark_lifetime
+    life = 1 - F32((now else mark.made) - mark.made) / mark_lifetime
     stamps.push(Stamp { pose: mark.pose, color: color.with_alpha(life * life.sqrt()) })
   }
 

@@ -1,14 +1,17 @@
-// Draws the world, from the ground up.
+// Draws the world or a replay, from the ground up.
 import browser
 import graphics { RenderPass }
 import shading { Camera2d, black, saturate }
+import ../bakery/shape { Shape }
 import ../colony/eating { meal_length }
 import ../colony/haul { fall_length }
+import ../colony/journey
+import ../colony/replay { Replay }
 import ../colony/snapshot { Glimpse }
+import ../colony/ticks { tick_seconds }
 import ../colony/tools { Stroke }
 import ../colony/world { World }
 import ../rules/roster { LoadId }
-import ../rules/yard { Load }
 import ./ants
 import ./chalk
 import ./crackers { Cracker, Stencil }
@@ -38,13 +41,35 @@ pub fn Painter.draw(
     for _, trail in world.trails { chalk.draw(edit pass, trail, world.tick, lens) }
     obstacles.draw(edit pass, world.yard.obstacles, lens)
     @draw_crackers(edit pass, world, lens)
-    pass.fill_with_alpha(
-      :multiply,
-      pixel => light.through_leaves(pixel.position_2d(), lens.time).opaque(),
-    )
+    shade_with_leaves(edit pass, lens)
     ants.draw(edit pass, ants_outdoors(world), lens)
     if stroke is some(drawn) { sketch.draw(edit pass, drawn, lens) }
   })
+}
+
+pub fn Painter.draw_replay(edit self, canvas: HTMLCanvasElement, replay: Replay, camera: Camera2d) {
+  (trip, seen) = (replay.journey, replay.snapshot())
+  load = journey.load_of(trip.number)
+  @cut_stencil(load, seen.shape)
+  frame = graphics.Frame.new(canvas)
+  lens = Lens { pixel: camera.size.y / F32(frame.height), time: F32(replay.age()) * tick_seconds }
+  frame.render_to_screen(black, (edit pass) => {
+    pass.camera = camera
+    ground.draw(edit pass, lens)
+    chalk.draw(edit pass, replay.chalk(), none, lens)
+    obstacles.draw(edit pass, seen.obstacles, lens)
+    cracker = Cracker { flavor: trip.flavor, pose: seen.pose }
+    crackers.draw(edit pass, cracker, @stencils[load], lens)
+    shade_with_leaves(edit pass, lens)
+    ants.draw(edit pass, seen.carriers, lens)
+  })
+}
+
+fn shade_with_leaves(edit pass: RenderPass, lens: Lens) {
+  pass.fill_with_alpha(
+    :multiply,
+    pixel => light.through_leaves(pixel.position_2d(), lens.time).opaque(),
+  )
 }
 
 fn ants_outdoors(world: World) -> List<Glimpse> {
@@ -58,12 +83,12 @@ fn ants_outdoors(world: World) -> List<Glimpse> {
 
 fn Painter.cut_stencils(edit self, world: World) {
   @stencils.retain((id, _) => world.hauls.has(id) or world.meals.any(meal => meal.load.id == id))
-  for load in world.yard.loads { @cut_stencil(load) }
-  for meal in world.meals { @cut_stencil(meal.load) }
+  for load in world.yard.loads { @cut_stencil(load.id, load.shape) }
+  for meal in world.meals { @cut_stencil(meal.load.id, meal.load.shape) }
 }
 
-fn Painter.cut_stencil(edit self, load: Load) {
-  if not @stencils.has(load.id) { @stencils[load.id] = Stencil(load.shape) }
+fn Painter.cut_stencil(edit self, load: LoadId, cracker: Shape) {
+  if not @stencils.has(load) { @stencils[load] = Stencil(cracker) }
 }
 
 fn Painter.draw_crackers(self, edit pass: RenderPass, world: World, lens: Lens) {
