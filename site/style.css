@@ -12,7 +12,7 @@ h1 { margin: 0; font-size: 1.35rem; font-style: italic; font-weight: 500; color:
 
 /* The list stands beside the stage, or below it, so it never covers anything. */
 .middle { display: grid; grid-template: "stage list" minmax(0, 1fr) "replay list" auto / minmax(0, 1fr) auto; min-height: 0; }
-.stage { grid-area: stage; position: relative; display: grid; place-items: center; overflow: hidden; }
+.stage { grid-area: stage; container: stage / inline-size; position: relative; display: grid; place-items: center; overflow: hidden; }
 canvas { position: absolute; inset: 0; width: 100%; height: 100%; touch-action: none; cursor: crosshair; }
 
 .tools { flex: none; }
@@ -36,7 +36,9 @@ footer [aria-pressed="true"], .journeys [aria-current="true"] { background: #f7d
 .legend, .tag { position: absolute; padding: 0.1rem 0.8rem; border-radius: 1rem; background: #11170fd0; font-size: 0.8rem; pointer-events: none; }
 .mood::before { content: ""; display: inline-block; width: 0.75em; height: 0.75em; margin-right: 0.4em; border: 2px solid; border-radius: 50%; }
 
-.journeys { grid-area: list; width: min(23rem, 50vw); padding: 0 0.8rem; overflow-y: auto; outline-offset: -2px; font-variant-numeric: tabular-nums; }
+.journeys { grid-area: list; width: min(23rem, 45vw); padding: 0 0.8rem; overflow-y: auto; outline-offset: -2px; font-variant-numeric: tabular-nums; }
+.journeys .in-pane { max-width: 30rem; margin-inline: auto; }
+.journeys button { scroll-margin-block: 0.5rem 5.5rem; }
 .journeys tbody tr { display: flex; flex-wrap: wrap; align-items: center; gap: 0.2rem 0.5rem; padding: 0.5rem 0; }
 .journeys tbody tr > * { display: flex; flex: none; align-self: center; align-items: center; gap: 0.3rem; order: 1; width: auto; min-height: 0; margin: 0; padding: 0; }
 .journeys tbody .standing { flex: 1 1 0; flex-direction: column; align-items: start; justify-content: center; gap: 0; line-height: 1.15; white-space: normal; }
@@ -57,7 +59,7 @@ footer [aria-pressed="true"], .journeys [aria-current="true"] { background: #f7d
 .replaying canvas { cursor: grab; }
 .replay { grid-area: replay; display: grid; grid-template: "title title crew crew" "back slider slider time" / auto auto minmax(0, 1fr) auto; align-items: center; gap: 0.2rem 0.6rem; padding: 0.4rem 0.8rem; background: #33290f; white-space: nowrap; font-variant-numeric: tabular-nums; }
 .replay h2 { grid-area: title; margin: 0; font-size: 1rem; color: #f7d183; }
-.replay p { grid-area: crew; margin: 0; text-align: right; font-size: 0.85rem; }
+.replay p { grid-area: crew; margin: 0; overflow: hidden; text-overflow: ellipsis; white-space: nowrap; text-align: right; font-size: 0.85rem; }
 .replay button { grid-area: back; }
 .replay input { grid-area: slider; width: 100%; min-width: 0; }
 .replay time { grid-area: time; min-width: 15ch; text-align: right; font-size: 0.85rem; }
@@ -75,16 +77,21 @@ footer [aria-pressed="true"], .journeys [aria-current="true"] { background: #f7d
   .legend { top: 0.2rem; bottom: auto; }
 }
 
-@media (max-width: 560px) and (orientation: portrait) {
+@media (max-width: 800px) and (orientation: portrait) {
   .middle { grid-template: "stage" minmax(0, 1fr) "replay" auto "list" auto / 100%; }
   .journeys { width: auto; height: 32dvh; }
   .replay + .journeys { height: 18dvh; }
 }
 
 @media (max-width: 480px) {
-  .tally { gap: 0.5rem; }
+  .tally { gap: 0.5rem; font-size: 0.8rem; }
+  .journeys-button { padding-inline: 0.5rem; }
+  .replay :is(h2, p) { font-size: 0.8rem; }
   .journeys-button svg { display: none; }
   h1 { font-size: 1.1rem; }
   .tools svg { display: none; }
+}
+
+@container stage (max-width: 480px) {
   .legend { gap: 0.5rem; font-size: 0.68rem; }
 }

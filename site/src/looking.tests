@@ -1,6 +1,6 @@
 // Helpers for the tests that open the page on a GPU. Places are in millimeters on the slab.
 import shading { Vec2 }
-import test_tabs { BrowserTab, TestColor, css, open_blank_tab, wait }
+import test_tabs { BoundingBox, BrowserTab, TestColor, css, open_blank_tab, wait }
 
 // The test's GPU is slow, so it only draws when the test looks.
 pub fn open_page() -> BrowserTab {
@@ -90,4 +90,29 @@ pub fn use_tool(tab: BrowserTab, tool: Str, path: [(F64, F64)]) {
 pub fn draw_square(tab: BrowserTab, x: F64, y: F64) {
   corners = [(x - 10, y - 10), (x + 10, y - 10), (x + 10, y + 10), (x - 10, y + 10)]
   use_tool(tab, "Cracker", corners + corners[..1])
+}
+
+// An upright phone opens at a zoom of 2.4 on the middle of the slab, which is 390 / 140 pixels to
+// the millimeter.
+pub fn open_phone_on_bare_slab() -> BrowserTab {
+  tab = open_paused_on_bare_slab()
+  tab.resize(390, 780)
+  wait(50ms)
+  tab
+}
+
+pub fn draw_square_on_phone(tab: BrowserTab, x: F64, y: F64) {
+  (middle, scale) = (tab.bounding_box(css("canvas")).height / 2, 390.0 / 140)
+  for k, (across, down) in [(-10.0, -10.0), (10, -10), (10, 10), (-10, 10), (-10, -10)] {
+    (column, row) = (195 + (x + across - 160) * scale, middle + (y + down - 95) * scale)
+    tab.point_at(css("canvas"), column, row)
+    if k == 0 { tab.pointer_down() }
+  }
+
+  tab.pointer_up()
+}
+
+pub fn is_inside(inner: BoundingBox, outer: BoundingBox) -> Bool {
+  outer.x <= inner.x and inner.x + inner.width <= outer.x + outer.width
+    and outer.y <= inner.y and inner.y + inner.height <= outer.y + outer.height
 }

@@ -1,5 +1,6 @@
 // A journey that's being watched. It has its own copy of the journey and its own clock, and no way
 // to reach the world.
+import shading { Vec2 }
 import ../rules/roster { Ticks }
 import ./journey { Journey, snapshot_spacing }
 import ./snapshot { Snapshot }
@@ -38,6 +39,16 @@ pub fn Replay.snapshot(self) -> read Snapshot {
 pub fn Replay.chalk(self) -> Trail {
   whole = @journey.chalk
   Trail { shape: whole.shape, marks: whole.marks.filter(mark => mark.made <= @age()) }
+}
+
+// The corners of a box that has the cracker in it at every moment.
+pub fn Replay.corners(self) -> (Vec2, Vec2) {
+  var least = @last.pose.center, most = @last.pose.center
+  for seen in @journey.snapshots {
+    (least, most) = (least.min(seen.pose.center), most.max(seen.pose.center))
+  }
+
+  (least - @last.shape.reach, most + @last.shape.reach)
 }
 
 pub fn Replay.seek(edit self, moment: Size) {

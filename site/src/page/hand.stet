@@ -51,10 +51,24 @@ fn place_of(event: PointerEvent) -> Vec2 { @sight.place_under(vec2(F32(event.x),
 
 // ## The view
 
+// The journey that the view was last fitted to, and the world's own view while there is one.
+var fitted_journey: Int? = none
+var sight_of_world: Viewport? = none
+
+// A replay may lie outside the view, as it often does on a phone. So the view takes it in when it
+// opens or the window changes, and goes back to where it was afterward.
 pub fn fit_to(window: Vec2) {
-  if window == @sight.window { return }
+  watched = session.replay?.journey.number
+  if window == @sight.window and watched == @fitted_journey { return }
+  if watched != @fitted_journey and @sight_of_world.take() is some(before) { @sight = before }
+  if watched is not none and @sight_of_world is none { @sight_of_world = @sight }
+  @fitted_journey = watched
+
   room = page.rect(".middle") else panic("the stage is in the middle of the page")
   @sight.resize(window, is_upright: room.height > room.width)
+  if session.replay?.corners() is some((top_left, bottom_right)) {
+    @sight.take_in(top_left, bottom_right)
+  }
 }
 
 pub fn turn_wheel(event: PointerEvent) { @sight.follow(gestures.wheel(event, always_zooms: true)) }

@@ -6,7 +6,8 @@ import ../colony/slab
 pub const closest_zoom = 6
 
 // The view can take in the slab and some of the moss around it.
-const extent = slab.size + 16
+const margin = 8
+const extent = slab.size + 2 * margin
 
 // `window` is in the page's pixels, and `center` is in millimeters. All is in view at a zoom of 1.
 pub type Viewport {
@@ -35,6 +36,14 @@ pub fn Viewport.follow(edit self, motion: Motion) {
   held = @place_under(pixel - vec2(F32(motion.dx), F32(motion.dy)))
   @zoom = (@zoom * F32(motion.scale)).clamp(1, closest_zoom)
   @center += held - @place_under(pixel)
+  @keep_slab_in_view()
+}
+
+// Moves to a box, and zooms out no more than it takes to show it with some room around it.
+pub fn Viewport.take_in(edit self, top_left: Vec2, bottom_right: Vec2) {
+  excess = ((bottom_right - top_left + 2 * margin) / @camera().size).max_abs_component()
+  @zoom = max(@zoom / max(excess, 1), 1)
+  @center = top_left.mix(bottom_right, 0.5)
   @keep_slab_in_view()
 }
 

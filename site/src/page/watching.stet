@@ -21,7 +21,12 @@ view Controls(replay: Replay) {
   live time = in_seconds(replay.age())
   live mood = replay.snapshot().mood
 
-  <section class="replay" aria-label="Replay">
+  // On a phone the list shrinks to make room, and could be left showing another journey.
+  <section
+    class="replay"
+    aria-label="Replay"
+    on.mount={Window.scroll_into_view(journeys.watch_button(replay.journey.number))}
+  >
     <h2>"Replay of journey {replay.journey.number}"</h2>
     <p class="mood {@mood.name}">
       "{replay.snapshot().carriers.size.with_noun("ant")}, {legend.describe(@mood)}"
