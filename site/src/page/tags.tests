@@ -1,0 +1,43 @@
+// These measure the tags in a browser. Places are in millimeters on the slab.
+import test_tabs { BrowserTab, css, wait }
+import ../looking {
+  draw_square, draw_square_on_phone, is_inside, open_paused_on_bare_slab, open_phone_on_bare_slab,
+}
+
+with test_tabs
+
+fn expect_readable_tags(tab: BrowserTab, count: Int) {
+  tags = tab.bounding_boxes(css(".tag"))
+  covers = [css(".legend"), "Zoom in", "Zoom out", "Show all"].map(part => tab.bounding_box(part))
+  expect tags.size == count
+  for k, tag in tags {
+    expect is_inside(tag, tab.bounding_box(css(".stage")))
+    expect not (covers + tags[..k]).any(other => other.overlaps(tag))
+  }
+}
+
+test "on a phone, a tag at the top of the slab or the side of the view can be read" {
+  set_time_limit(5m)
+  tab = open_phone_on_bare_slab()
+  draw_square_on_phone(tab, 160, 10)
+  expect tab.texts(css(".tag")) == ["needs 11 more ants"]
+  expect_readable_tags(tab, 1)
+
+  for (x, y) in [(128.0, 10.0), (160, 45), (101, 95), (219, 175)] {
+    draw_square_on_phone(tab, x, y)
+  }
+
+  expect_readable_tags(tab, 5)
+}
+
+test "a tag in a corner of the slab can be read, and leaves the view with its cracker" {
+  set_time_limit(5m)
+  tab = open_paused_on_bare_slab()
+  for (x, y) in [(10.0, 10.0), (310, 10), (10, 180), (310, 180)] { draw_square(tab, x, y) }
+  expect_readable_tags(tab, 4)
+
+  tab.click("Zoom in")
+  wait(50ms)
+  expect not tab.bounding_boxes(css(".tag"))
+    .any(tag => tag.overlaps(tab.bounding_box(css(".stage"))))
+}
