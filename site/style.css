@@ -19,6 +19,7 @@ canvas { position: absolute; inset: 0; width: 100%; height: 100%; touch-action: 
 footer [aria-pressed="true"], .journeys [aria-current="true"] { background: #f7d183; color: #2a1c05; }
 .hint { flex: 1; color: #e8dfc8; }
 
+dialog h2 { outline: none; }
 .toasts { --toasts-inset: auto 1rem 4.5rem auto; }
 
 .scenes { flex: none; }

@@ -264,6 +264,8 @@ test "keys pick up a tool, pause the world and open the help" {
   expect tab.is_visible("Play")
   tab.press("?")
   expect tab.has_text(css("dialog"), "still remembers the way")
+  expect tab.texts(css("dialog p b")) == ["Journeys", "Watch", "Try again"]
+  expect tab.has_text(css("dialog"), "Show or hide the journeys")
   tab.click("Close")
   expect tab.count(css("dialog")) == 0
 }
@@ -275,6 +277,9 @@ test "the controls fit on a phone" {
   for part in ["header", "footer"] { expect not tab.overflows_horizontally(css(part)) }
   legend = tab.bounding_box(css(".legend"))
   expect legend.y + legend.height < tab.bounding_box("Zoom in").y
+
+  tab.click("Help")
+  expect tab.bounding_box(css("dialog h2")).y > 0
 }
 
 test "with no memory the chalk is blue and pink, and it's all still there after losing the GPU" {

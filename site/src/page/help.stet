@@ -46,7 +46,8 @@ pub view Help() {
   if @is_open {
     <dialog.Dialog aria-label="What's going on" on.close={@is_open = false}>
       <div class="stack">
-        <h2>"What's going on"</h2>
+        // With the focus on Close, a small window would open it scrolled to the end.
+        <h2 tabindex="-1" autofocus>"What's going on"</h2>
         <p>
           "An ant with a cracker in its face can't see the way, so it pulls along with the motion "
           "that it feels. That keeps a crew together, but it doesn't get them home."
@@ -54,6 +55,21 @@ pub view Help() {
         <p>
           "An ant that has only just taken hold still remembers the way. It glows, and steers for "
           "a few seconds, until it forgets and goes along with the rest."
+        </p>
+        <p>
+          <b>"Journeys"</b>
+          " lists each cracker's trip: how long it took, how far it went, the memory that it had, "
+          "and how its time was spent. It keeps those under way, and the 30 that ended last."
+        </p>
+        <p>
+          <b>"Watch"</b>
+          " opens a replay of one, while the world stands still. Move its slider, or use Play and "
+          "Fast forward. Back returns to the world as you left it."
+        </p>
+        <p>
+          <b>"Try again"</b>
+          " drops the same cracker where that journey began, among today's walls and with today's "
+          "memory."
         </p>
         <p>"Scroll or pinch to zoom. To look around, drag with two fingers or the right button."</p>
         <shortcuts.Sheet commands={commands}/>
