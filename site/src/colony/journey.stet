@@ -45,6 +45,11 @@ pub type Journey {
       + @spent_while(:discovering)
       + @spent_while(:waiting)
     == @age
+  // Nothing changes it once it has ended, and until then its snapshots are only added to.
+  claim every method { old @ending is none or identical(self, old self) }
+  claim every method {
+    identical(@snapshots[..old @snapshots.size], old @snapshots[..])
+  }
 
 pub fn Journey.new(number: Int, origin: Origin, flavor: Int, take first: Snapshot) -> Journey {
   (chalk, center) = (Trail { shape: first.shape }, first.pose.center)
@@ -64,6 +69,7 @@ pub fn Journey.follow(
   look: fn() -> Snapshot,
 ) {
   require @ending is none
+  claim @age == old @age + 1 and @spent_while(mood) == old @spent_while(mood) + 1
 
   @age += 1
   @spent[Int(mood)] += 1

@@ -4,7 +4,7 @@ import shading { Vec2 }
 import ../rules/roster { Ticks }
 import ./journey { Journey, snapshot_spacing }
 import ./snapshot { Snapshot }
-import ./ticks { tick_seconds }
+import ./ticks { tick_seconds, ticks_a_second }
 import ./trail { Trail }
 
 // Its moments are the journey's snapshots, and then `last`. `shown` counts them from 0, and
@@ -18,6 +18,10 @@ pub type Replay {
   unspent: F64 = 0,
 }
   claim @shown <= @last_moment()
+  // Watching doesn't change what's watched.
+  claim every method {
+    identical(@journey, old @journey) and identical(@last, old @last)
+  }
 
 // It opens paused, at its last moment.
 pub fn Replay.new(take journey: Journey, take last: Frozen<Snapshot>) -> Replay {
@@ -29,10 +33,20 @@ pub fn Replay.last_moment(self) -> Size { @journey.snapshots.size }
 
 pub fn Replay.age_at(self, moment: Size) -> Ticks { min(moment * snapshot_spacing, @journey.age) }
 
+// The moments run from the journey's first to its last, at most a quarter of a second apart.
+pub proof fn moments_leave_no_gap(replay: Replay, moment: Size) {
+  require moment < replay.last_moment()
+  claim replay.age_at(0) == 0 and replay.age_at(replay.last_moment()) == replay.journey.age
+  claim 0 <= replay.age_at(moment + 1) - replay.age_at(moment) <= ticks_a_second / 4
+}
+
 pub fn Replay.age(self) -> Ticks { @age_at(@shown) }
 
 // Nothing is made up between two moments, so the cracker is only shown where it really was.
 pub fn Replay.snapshot(self) -> read Snapshot {
+  claim identical(result, @last.value)
+    or any kept in @journey.snapshots { identical(result, kept.value) }
+
   if @shown < @last_moment() { @journey.snapshots[@shown].value } else { @last.value }
 }
 

@@ -77,6 +77,13 @@ fn drop_cracker(edit world: World, stroke: Stroke) {
 
 // Drops the cracker of a journey that's in the logbook, as it lay when that journey began.
 pub fn try_again(edit world: World, number: Int) {
+  claim identical(world.yard.obstacles, old world.yard.obstacles)
+  claim identical(world.roster, old world.roster)
+
+  // A refusal makes no row.
+  claim if fails { identical(world.logbook, old world.logbook) }
+  claim if old world.yard.loads.size >= 16 { fails }
+
   if world.yard.loads.size >= most_crackers { fail Refusal.too_many_crackers }
   earlier = world.logbook.find(number) else panic("only a journey that's listed can be tried again")
   (first, flavor) = (copy earlier.first(), earlier.flavor)
