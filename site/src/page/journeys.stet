@@ -53,9 +53,18 @@ const columns = [
 ]
 
 view Rows() {
-  live rows = {
-    logbook = session.current.logbook
-    logbook.newest_first().filter_map(number => row_of(try logbook.find(number)))
+  var rows = all_rows()
+  live listed = (session.current.logbook.newest_first(), session.current.logbook.under_way.size)
+
+  // A full list that followed every frame would slow the world down. But it's up to date as soon as
+  // a journey begins or ends, or the world stops.
+  task refresh {
+    restart on @listed, session.is_paused, session.is_watching
+
+    loop {
+      @rows = all_rows()
+      await sleep(200ms)
+    }
   }
 
   live one_page = Query { page_size: max(@rows.size, 1) }
@@ -74,13 +83,20 @@ view Rows() {
             <div>{row.standing}</div>
             if row.origin is some(origin) { <small class="muted">{origin}</small> }
           }
+          "time" => "{row.time}"
+          "distance" => "{row.distance}"
+          "memory" => "{row.memory}"
           "moods" => <Moods spent={row.spent}/>
-          "actions" => <Actions number={row.number}/>
-          else => "{@table.cell_text(row, field)}"
+          else => <Actions number={row.number}/>
         }
       }
     </data_table.Table>
   }
+}
+
+fn all_rows() -> List<Row> {
+  logbook = session.current.logbook
+  logbook.newest_first().filter_map(number => row_of(try logbook.find(number)))
 }
 
 fn row_of(trip: Journey) -> Row {

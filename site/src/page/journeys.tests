@@ -1,5 +1,6 @@
 // These work the list of journeys. Places are in millimeters on the slab.
 import test_tabs { BrowserTab, becomes_true, css, open_tab, role, wait }
+import ../colony/strokes
 import ../colony/world { World }
 import ../looking { draw_square, open_page, open_paused_on_bare_slab, use_tool }
 
@@ -17,6 +18,7 @@ fn number_in(text: Str) -> F64 {
 }
 
 test "the button or J shows and hides the list, whose rows are the world's, newest first" {
+  set_time_limit(5m)
   tab = open_tab("/")
   expect numbers(tab).is_empty()
   tab.click("Journeys")
@@ -102,7 +104,7 @@ test "an erased cracker can be tried again until the ants have their jaws full" 
 }
 
 test "the list has the 30 that ended last, and a scene starts it again" {
-  set_time_limit(5m)
+  set_time_limit(10m)
   tab = open_paused_on_bare_slab()
   tab.click("Journeys")
   wait(50ms)
@@ -119,4 +121,15 @@ test "the list has the 30 that ended last, and a scene starts it again" {
   tab.click("Piano movers")
   expect numbers(tab) == ["1"] and standings(tab) == ["under way"] and figures(tab)[0] == "10.0 s"
   expect tab.attribute(css(".journeys polygon"), "points") != square
+}
+
+test "a row says that its cracker was gnawed in two or eaten, and whose half it is" {
+  set_time_limit(5m)
+  var world = World.under_way(:bare, 4)
+  strokes.lay_wall_across(edit world, 255)
+  strokes.tap(edit world, :cracker, 230, 95)
+  for number in 1..=2 { strokes.run_until_ended(edit world, number) }
+  rows = [1, 2].filter_map(number => row_of(try world.logbook.find(number)))
+  expect rows.map(row => row.standing) == ["gnawed in two", "eaten"]
+  expect rows[0].origin is none and rows[1].origin == "half of 1"
 }

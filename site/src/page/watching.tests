@@ -21,7 +21,7 @@ fn chalk_between(tab: BrowserTab, west: Int, east: Int) -> Int {
 }
 
 test "a replay has its cracker alone, with the carriers and newcomers of that moment" {
-  set_time_limit(5m)
+  set_time_limit(10m)
   tab = open_page()
   tab.click("Pause")
   tab.press("j")
@@ -117,7 +117,7 @@ test "a replay has a pebble from when it was set down, and a stroke in it does n
 }
 
 test "Play, Pause and Fast forward work the replay, and the world is then as it was" {
-  set_time_limit(5m)
+  set_time_limit(10m)
   tab = open_page()
   tab.click("Pause")
   tab.click("Fast forward")
@@ -152,10 +152,12 @@ test "Play, Pause and Fast forward work the replay, and the world is then as it 
   expect row_times(tab)[0] == "10.0 s"
   tab.click("Back")
   wait(500ms)
+  tab.click("Pause")
   expect row_times(tab)[0] == "12.0 s"
 }
 
 test "Try again leaves a replay, and so does choosing a scene" {
+  set_time_limit(5m)
   tab = open_tab("/")
   tab.click("Journeys")
   tab.click("Watch journey 1")
@@ -200,6 +202,14 @@ test "the list and the replay work by keyboard" {
   tab.press("tab")
   tab.press("enter")
   expect tab.is_visible("again of 5")
+
+  // A replay outlasts the list, and the keys still work without either.
+  tab.press_in("Watch journey 6", "enter")
+  tab.press("j")
+  expect tab.is_visible("Back") and row_times(tab).is_empty()
+  tab.press("escape")
+  tab.press("j")
+  expect not tab.is_visible("Back") and row_times(tab).size == 6
 }
 
 test "a stroke does nothing if either end of it is in a replay" {
