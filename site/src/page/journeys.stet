@@ -168,7 +168,15 @@ view Moods(spent: List<Int>) {
   </ul>
 }
 
-pub fn watch_button(number: Int) -> HtmlName { "watch-{number}" }
+fn watch_button(number: Int) -> HtmlName { "watch-{number}" }
+
+pub fn focus_row(number: Int) {
+  if @is_shown { Window.focus(watch_button(number)) }
+}
+
+pub fn reveal_row(number: Int) {
+  if @is_shown { Window.scroll_into_view(watch_button(number)) }
+}
 
 view Actions(number: Int) {
   <button

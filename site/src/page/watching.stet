@@ -10,7 +10,7 @@ import ./session
 pub fn go_back() {
   number = session.replay?.journey.number else return
   session.leave_replay()
-  Window.focus(journeys.watch_button(number))
+  journeys.focus_row(number)
 }
 
 pub view ReplayBar() {
@@ -22,11 +22,7 @@ view Controls(replay: Replay) {
   live mood = replay.snapshot().mood
 
   // On a phone the list shrinks to make room, and could be left showing another journey.
-  <section
-    class="replay"
-    aria-label="Replay"
-    on.mount={Window.scroll_into_view(journeys.watch_button(replay.journey.number))}
-  >
+  <section class="replay" aria-label="Replay" on.mount={journeys.reveal_row(replay.journey.number)}>
     <h2>"Replay of journey {replay.journey.number}"</h2>
     <p class="mood {@mood.name}">
       "{replay.snapshot().carriers.size.with_noun("ant")}, {legend.describe(@mood)}"
