@@ -20,13 +20,13 @@ A free ant that you build over comes out on nearby ground that it could have wal
 
 Every cracker has a journey, numbered from 1 as they appear. It's under way until it ends as home, gnawed in two, eaten or erased, and each half of a gnawed cracker begins its own. Its times are the world's, whatever Pause and Fast forward do.
 
-- **The list** opens with the Journeys button or `J`, and has the newest first. A row gives the journey's seconds, how far the cracker's center has traveled, the lowest and highest Memory, and the time spent in each of five ways. Only settings under which time passed count, so a row has no Memory until some has. The list keeps every journey under way and the 30 that ended last, and choosing a scene empties it.
-- **Watch** replays a journey so far, while the world stands still. It shows that cracker alone, with its carriers, its chalk unfaded, and the walls and pebbles as they then stood. It opens paused at its last moment, and has a moment for each fifth of a second. Play, Pause and Fast forward work the replay, and strokes do nothing. Back, Escape or choosing a scene leaves it, and the world goes on as it was.
+- **The list** opens with the Journeys button or `J`, and has the newest first. A row gives the journey's seconds, how far the cracker's center has traveled, the lowest and highest Memory, and the time spent in each of five ways. Only settings under which time passed count, so a row has no Memory until some has. The list keeps every journey under way and the 30 that ended last, and choosing a scene empties it. It stands beside the slab, or below it on an upright phone, and its figures change five times a second while the world runs.
+- **Watch** replays a journey so far, while the world stands still. It shows that cracker alone, with its carriers, its chalk unfaded, and the walls and pebbles as they then stood. It opens paused at its last moment, and has a moment for each fifth of a second. The view moves to take in the whole journey. Play, Pause and Fast forward work the replay, and a drag only looks around. Memory is still the world's, so you can set it for another try. Back, Escape or choosing a scene leaves the replay, and the world and the view are then as they were.
 - **Try again** drops the same cracker at the place and angle where that journey began, among today's walls and with today's memory. It lands nearby or is refused just as a drawn one is, and either way it leaves any replay.
 
 A journey is a true record, and nothing changes it once it has ended. Listing and watching change nothing in the world.
 
-A cracker's tag stays readable whenever the cracker's center is in view.
+A cracker's tag stays readable whenever the cracker's center is in view. It goes under a cracker that's near the top, and steps aside for other tags while there's room.
 
 ## Limits
 
@@ -34,6 +34,7 @@ A cracker's tag stays readable whenever the cracker's center is in view.
 - **Drawings aren't kept.** Choosing a scene, even the same one, or reloading throws them and the journeys away without asking, and there's no undo.
 - **The eraser spares a cracker that it only brushes,** so it can free a jammed one. It takes any wall or pebble that it touches, but a cracker only if the middle of the stroke passes over it.
 - **A carrier may overlap a wall.** The load never does, but an ant on its rim can be dragged in up to its waist. Making it let go at once would thin out crews in doors.
+- **A journey is kept whole, however long it lasts.** The page levels off at about 60 MB in Switchbacks. But a cracker that waits for good with a few ants on it goes on adding to that, by an estimated 10 to 20 MB an hour.
 
 ## The rules
 
@@ -46,10 +47,14 @@ A cracker's tag stays readable whenever the cracker's center is in view.
 | Walls and pebbles stay where they're put. | No tick changes them, and a stroke for a cracker, a wall or a pebble takes nothing away. Building adds just the one obstacle, and demolishing removes just the one. | Which parts a door or the eraser takes, and where a new wall is left out. |
 | Crackers don't overlap. | The points of any two rims stay over 1.5 mm apart, and those along one rim are at most 2 mm apart. | That neither lies over any of the other, including the halves of a broken one. |
 | Ants stay on the slab, and out of walls. | No ant is ever off the slab. | That a free ant doesn't cross a wall or get over 0.5 mm into one, that it gets out of a dead end, and what becomes of one that's built over. Carriers aren't kept out of walls. |
+| A journey is a true record. | A snapshot has the shape and place of one of the yard's loads, and that yard's walls and pebbles, so its rim is clear of them. A replay shows only the snapshots that it was given. Their times run from the journey's first moment to its last, at most a quarter of a second apart. Snapshots are only ever added, and the five times add up to the whole. | That each snapshot is of the right cracker at the time shown, with its carriers and mood. The chalk, the distance, the memory, how a journey ended, and which of the five times each tick goes to. Most of these are compared with a diary of every tick. |
+| Nothing changes a journey once it has ended. | No method changes one that has ended. When another ends, the rest stay just as they were, except that the one that ended first makes way for a 31st. | That the logbook itself is only replaced by choosing a scene, and what the list shows of it. |
+| Listing and watching change nothing in the world. | Playing a replay or moving its slider doesn't change its journey. | The rest. A replay holds no way to reach the world, and a page that's been watched is compared with one that hasn't. |
+| The rules hold for a cracker that's tried again. | It goes into the same yard, so the rules above cover it. Trying again changes no wall, pebble or hold, is refused with 16 on the slab, and adds no journey when it's refused. | That it has the same shape, place and angle, or lands nearby. |
 
 The proofs say nothing of a call that panics, and indexes and sums are checked at run time. It's only tested that a cracker has the shape that you drew, that it gets home or is gnawed in two, and when a crew counts as having found a way.
 
-Nothing about the picture is proved. Page tests look in it for the slab, the nest, walls, doors, pebbles, crackers, ants, arrows and the four colors of chalk. None looks for the morsels that ants take indoors. Bricks are straight, so at a sharp bend they cut the wall's real corner by a few millimeters. It has only been run on a software GPU, so its frame rate on a real one isn't known.
+Nothing about the picture is proved. Page tests look in it for the slab, the nest, walls, doors, pebbles, crackers, ants, arrows and the four colors of chalk, and check replays and where tags go. None looks for the morsels that ants take indoors. Bricks are straight, so at a sharp bend they cut the wall's real corner by a few millimeters. It has only been run on a software GPU, so its frame rate on a real one isn't known.
 
 ## The code
 
@@ -57,8 +62,8 @@ It's in site/src. Start with colony/world.stet.
 
 - **rules/** has most of what's proved. The roster owns the grips and the memories, and the yard owns everything solid. Other code can only propose changes to them.
 - **bakery/** turns a stroke into a cracker.
-- **colony/** is the simulation, which runs on the CPU. Its claims are about a whole tick, a stroke, a carrier's pull and where an ant can be.
+- **colony/** is the simulation, which runs on the CPU. Its claims are about a whole tick, a stroke, a carrier's pull and where an ant can be. It also has the records: a logbook of journeys, each made of snapshots, and the replay.
 - **picture/** has the shaders. There are no images or meshes.
-- **page/** has the controls and the frame loop.
+- **page/** has the controls, the list and the frame loop.
 
-The page uses Stet's look, icons, menus, dialog, toasts, tooltips, shortcuts, gestures and zoom buttons. It leaves out extra/zoomable's frame, which pans on a plain drag, because here a drag draws.
+The page uses Stet's look, icons, menus, dialog, toasts, tooltips, shortcuts, gestures and zoom buttons, and extra/data_table for the list. It leaves out extra/zoomable's frame, which pans on a plain drag, because here a drag draws. It leaves out extra/panes, since the list needs no resizing and changes sides on a phone, and widgets/floating for the tags, since that keeps a box in the window and not on the stage.
