@@ -73,7 +73,7 @@ pub fn Replay.seek(edit self, moment: Size) {
 
 // Play at the end starts it over.
 pub fn Replay.toggle_pause(edit self) {
-  if @is_paused and @shown == @last_moment() { @seek(0) }
+  if @is_paused and @age() == @journey.age { @seek(0) }
   @is_paused = not @is_paused
 }
 

@@ -82,3 +82,15 @@ test "a replay opens paused at its end, plays from the start in the world's time
   replay.toggle_pause()
   expect replay.age() == 24 and not replay.is_paused
 }
+
+test "Play starts over from either of two moments that are both at the end" {
+  var world = World.under_way(:bare, 4)
+  draw_square(edit world, 60, 95)
+  run(edit world, 1)
+
+  var replay = watch(world, 1)
+  replay.seek(each(5, 6))
+  expect replay.age() == 60
+  replay.toggle_pause()
+  expect replay.age() == 0 and not replay.is_paused
+}
