@@ -8,13 +8,24 @@
 ## What you can do
 
 - **Draw a cracker** of any shape. A loop comes out filled, even if it isn't quite closed. An open stroke, such as a U, a zigzag or a spiral, comes out as a stick, and a tap drops one from the box. One over about 7 cm is scaled down, and one that doesn't fit lands nearby. You can add them until there are 16.
-- **Lay walls, cut doors, set down pebbles** and rub things out.
+- **Lay walls, cut doors, set down pebbles** and rub things out. Undo takes those back.
 - **Change how long memory lasts.** With none, crews wander. With a lot, they keep returning to a slit that only a single ant fits through.
 - **Choose one of six scenes,** pause, fast forward, zoom in, or point at a cracker to see how its crew is doing. `?` lists the keys.
 
 A cracker is home when its center is on the mound, and its rim is nearer the nest than any wall or pebble. A crew that gets no nearer home for 70 seconds gnaws its cracker in two. If it's small, or can't be broken where it lies, they eat it there. A detour that you build isn't held against them.
 
 A free ant that you build over comes out on nearby ground that it could have walked to, or in the nest if there's none left. One that walks into a dead end turns back, though on its way home it may keep trying a gap that's a little too tight.
+
+## Undo
+
+The Undo button, `Z`, `Ctrl+Z` or `Cmd+Z` takes back your latest stroke of Wall, Door, Pebble or Erase, whether the world is running or paused. A wall or a pebble goes, a door closes, and what you erased comes back with the same place, shape and look. The ants heed it at once. The button's tooltip says what's next, and it's disabled in a replay or when there's nothing to take back.
+
+- **It goes back 20 strokes,** one for each press, and there's no redo. So holding a key down takes back only one.
+- **A stroke counts only if it changed a wall or a pebble.** Choosing a scene forgets your strokes, and a scene's own walls aren't strokes.
+- **It leaves crackers alone.** It doesn't take one away, move one or bring an erased one back.
+- **It's refused while a cracker lies where a wall or a pebble would come back,** as in a doorway, since a load is never in a wall and only ants move one. The page says so, nothing changes, and that stroke is still next. Press again once the cracker has moved on, or erase it.
+
+Undo takes back one stroke at a time, newest first, and leaves every other wall and pebble as it stands. It never turns back the world's time, or the count brought home.
 
 ## Journeys
 
@@ -30,8 +41,8 @@ A cracker's tag stays readable whenever the cracker's center is in view. It goes
 
 ## Limits
 
-- **The keyboard can't draw.** It picks tools, moves the view, and works the list and the replay. But placing or erasing anything, and seeing a crew's tag, takes a pointer.
-- **Drawings aren't kept.** Choosing a scene, even the same one, or reloading throws them and the journeys away without asking, and there's no undo.
+- **The keyboard can't draw.** It picks tools, undoes strokes, moves the view, and works the list and the replay. But placing or erasing anything, and seeing a crew's tag, takes a pointer.
+- **Drawings aren't kept.** Choosing a scene, even the same one, or reloading throws them and the journeys away without asking, and Undo can't bring them back.
 - **The eraser spares a cracker that it only brushes,** so it can free a jammed one. It takes any wall or pebble that it touches, but a cracker only if the middle of the stroke passes over it.
 - **A carrier may overlap a wall.** The load never does, but an ant on its rim can be dragged in up to its waist. Making it let go at once would thin out crews in doors.
 - **A journey is kept whole, however long it lasts.** The page levels off at about 60 MB in Switchbacks. But a cracker that waits for good with a few ants on it goes on adding to that, by an estimated 10 to 20 MB an hour.
