@@ -186,6 +186,18 @@ pub fn Yard.demolish(edit self, which: Size) -> Obstacle {
   @obstacles.edit_value(it => it.remove(which))
 }
 
+// Puts back the obstacles of an earlier time. It's all or nothing, since a load may have come to
+// lie where one of them stood.
+pub fn Yard.restore(edit self, earlier: Frozen<List<Obstacle>>) -> Bool {
+  claim result == every obstacle in earlier { old @can_build(obstacle) }
+  claim if result { identical(@obstacles, earlier) } else { identical(self, old self) }
+  claim identical(@loads, old @loads) and @next_id == old @next_id
+
+  if not earlier.all(obstacle => @can_build(obstacle)) { return false }
+  @obstacles = earlier
+  true
+}
+
 fn is_under(obstacle: Obstacle, load: Load) -> Bool {
   obstacle.discs.any(disc => load.covers(disc.center.in_mm()))
 }

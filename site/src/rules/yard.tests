@@ -76,3 +76,16 @@ test "a post can't be built on a load's rim or in its middle" {
   expect yard.drop(square(), at(50)) == 0
   expect not yard.build(post(each(50, 62)))
 }
+
+test "posts are put back only once no load lies on any of them, or around one" {
+  var yard = Yard()
+  expect yard.build(post(200)) and yard.build(post(each(50, 62)))
+  earlier = copy yard.obstacles
+  for which in [1, 0] { _ = yard.demolish(which) }
+  expect yard.drop(square(), at(50)) == 0
+  expect not yard.restore(earlier) and yard.obstacles.is_empty()
+
+  _ = yard.remove_load(0)
+  expect yard.drop(square(), at(100)) == 1
+  expect yard.restore(earlier) and yard.obstacles == earlier
+}
