@@ -6,6 +6,7 @@ import ../bakery/shape { Pose, Shape }
 import ../rules/clearance { Disc }
 import ../rules/yard { Obstacle, Yard }
 import ./dropping
+import ./history { Change }
 import ./scenes
 import ./slab
 import ./world { World }
@@ -19,7 +20,7 @@ const usual_door_width = 22
 const usual_pebble_radius = 7
 
 pub type Tool = cracker | wall | door | pebble | erase
-pub type Refusal = no_room | too_many_crackers | no_wall
+pub type Refusal = no_room | too_many_crackers | no_wall | cracker_in_the_way
 
 pub data Stroke { tool: Tool, path: List<Vec2> } where path.size > 0
 
@@ -52,6 +53,19 @@ pub fn apply(edit world: World, stroke: Stroke) {
     identical(world.yard.obstacles[..old world.yard.obstacles.size], old world.yard.obstacles[..])
   }
 
+  // A stroke can be undone if it changed a wall or a pebble, which one that's refused never does.
+  claim if fails or stroke.tool == :cracker {
+    identical(world.yard.obstacles, old world.yard.obstacles)
+  }
+  claim if world.yard.obstacles != old world.yard.obstacles {
+    spec dropped = if old world.history.changes.size == 20 { 1 } else { 0 }
+    spec added = Change { tool: stroke.tool, before: old world.yard.obstacles }
+    identical(world.history.changes, old world.history.changes[dropped..] + [added])
+  } else {
+    identical(world.history, old world.history)
+  }
+
+  before = copy world.yard.obstacles
   match stroke.tool {
     :cracker => return drop_cracker(edit world, stroke)
     :wall => build_wall(edit world.yard, stroke.path)
@@ -60,6 +74,34 @@ pub fn apply(edit world: World, stroke: Stroke) {
     :erase => erase(edit world, outline.resample(stroke.path, 2))
   }
 
+  if world.yard.obstacles != before { world.history.add(Change { tool: stroke.tool, before }) }
+  world.survey()
+}
+
+// Takes back the newest stroke in the history, if there is one.
+pub fn undo(edit world: World) {
+  // The walls and pebbles are as they were before that stroke, and the one before it is next.
+  spec changes = old world.history.changes
+  claim if succeeds and changes.last() is some(newest) {
+    identical(world.yard.obstacles, newest.before)
+      and identical(world.history.changes[..], changes[..changes.size - 1])
+  } else {
+    identical(world, old world)
+  }
+
+  // It's refused only for a cracker that's in the way.
+  claim fails
+    == (changes.last() is some(newest)
+      and any obstacle in newest.before { not old world.yard.can_build(obstacle) })
+
+  // It turns nothing else back, and no cracker comes, goes or moves.
+  claim world.tick == old world.tick and world.delivered == old world.delivered
+  claim identical(world.yard.loads, old world.yard.loads)
+  claim identical(world.logbook, old world.logbook) and identical(world.roster, old world.roster)
+
+  newest = world.history.changes.last() else return
+  if not world.yard.restore(newest.before) { fail Refusal.cracker_in_the_way }
+  world.history.forget_newest()
   world.survey()
 }
 
@@ -78,7 +120,7 @@ fn drop_cracker(edit world: World, stroke: Stroke) {
 // Drops the cracker of a journey that's in the logbook, as it lay when that journey began.
 pub fn try_again(edit world: World, number: Int) {
   claim identical(world.yard.obstacles, old world.yard.obstacles)
-  claim identical(world.roster, old world.roster)
+  claim identical(world.roster, old world.roster) and identical(world.history, old world.history)
 
   // A refusal makes no row.
   claim if fails { identical(world.logbook, old world.logbook) }

@@ -11,6 +11,7 @@ import ./eating { Meal }
 import ./field { Field, Goal }
 import ./foraging
 import ./haul { Haul }
+import ./history { History }
 import ./journey { Journey, Origin, Outcome }
 import ./logbook { Logbook }
 import ./replay { Replay }
@@ -34,6 +35,7 @@ pub data World {
   trails: Map<LoadId, Trail> = Map(),
   meals: List<Meal> = [],
   logbook: Logbook = Logbook(),
+  history: History = History(),
   room: Field,
   home: Field,
   food: Field,
@@ -66,6 +68,9 @@ pub fn World.under_way(
   seed: Int,
   memory_seconds: F32 = usual_memory_seconds,
 ) -> World {
+  // A scene's own walls aren't strokes.
+  claim result.history.changes.is_empty()
+
   var world = World(scene, seed)
   world.memory_seconds = memory_seconds
   for edit ant in world.ants {
@@ -90,6 +95,7 @@ pub fn World.time(self) -> F32 { F32(@tick % (3600 * ticks_a_second)) * tick_sec
 pub fn World.step(edit self) {
   // Only the viewer can add, move or take away a wall or a pebble.
   claim identical(@yard.obstacles, old @yard.obstacles)
+  claim identical(@history, old @history)
 
   // A carrier that keeps hold loses a tick of its memory, and learns nothing new.
   claim @roster.holds.size == old @roster.holds.size

@@ -88,4 +88,5 @@ table explain(refusal: Refusal) -> Str {
   :no_room           => "There's no room for that there."
   :too_many_crackers => "The ants have their jaws full. Let them finish a cracker first."
   :no_wall           => "A door needs a wall. Tap on one."
+  :cracker_in_the_way => "A cracker is in the way. Undo again once it has moved, or erase it."
 }
