@@ -1,5 +1,7 @@
 // These make strokes and undo them. Places are in millimeters.
-import shading { vec2 }
+import shading { Vec2, vec2 }
+import ../rules/yard { Load }
+import ./slab
 import ./strokes { draw_square, lay_wall_across, run, run_until_ended, tap }
 import ./tools { Refusal, Stroke, undo }
 import ./world { World }
@@ -132,4 +134,67 @@ test "an erased pebble can't come back under a cracker, but can once that's eras
   tap(edit world, :erase, 100, 95)
   undo(edit world)
   expect world.yard.obstacles.size == 1 and tools_to_undo(world) == [:pebble]
+}
+
+// This plain model keeps what each stroke added and took away, where the history keeps layouts.
+data Difference { tool: Tool, added: List<Obstacle>, taken: List<Obstacle> }
+
+fn without(take obstacles: List<Obstacle>, unwanted: [Obstacle]) -> List<Obstacle> {
+  for one in unwanted {
+    if obstacles.find(one) is some(which) { _ = obstacles.remove(which) }
+  }
+
+  obstacles
+}
+
+// A hundredth of a millimeter allows for rounding.
+fn is_in_the_way(load: Load, obstacle: Obstacle) -> Bool {
+  obstacle.discs.any(disc => {
+    load.covers(disc.center.in_mm())
+      or load.rim.any(point => slab.distance_to(disc, point.in_mm()) < 0.41)
+  })
+}
+
+type Deed = use(tool: Tool, from: (u8, u8), to: (u8, u8)) | press_undo | let_pass(u8)
+type Deeds = List<Deed> where it.size <= 30
+
+// These are around the garden's wall, so that strokes often meet it and each other.
+fn place_of(spot: (u8, u8)) -> Vec2 {
+  vec2(160 + F32(spot.0 *% 37) / 4, 55 + F32(spot.1 *% 91) / 3)
+}
+
+test "whatever the viewer does, Undo takes back the newest stroke and nothing else" (deeds: Deeds) {
+  set_time_limit(3m)
+  var world = World(:garden, deeds.size), made = List<Difference>()
+  for deed in deeds + List.filled(deeds.size / 2, Deed.press_undo) {
+    before = copy world.yard.obstacles
+    match deed {
+      :use(tool, from, to) => {
+        tools.apply(edit world, Stroke { tool, path: [place_of(from), place_of(to)] }) catch _ {}
+        after = world.yard.obstacles
+        (added, taken) = (without(after.value, before), without(before.value, after))
+        if added.size + taken.size > 0 { made.push(Difference { tool, added, taken }) }
+        if made.size > 20 { _ = made.remove(0) }
+      }
+      :let_pass(ticks) => for _ in 0..ticks % 30 { world.step() }
+      :press_undo => expect_undo_of(edit made, edit world)
+    }
+
+    expect tools_to_undo(world) == made.map(difference => difference.tool)
+  }
+}
+
+fn expect_undo_of(edit made: List<Difference>, edit world: World) {
+  before = copy world.yard.obstacles
+  undo(edit world) catch :cracker_in_the_way {
+    returning = made[made.size - 1].taken
+    expect world.yard.loads.any(load => returning.any(obstacle => is_in_the_way(load, obstacle)))
+    expect world.yard.obstacles == before
+    return
+  }
+
+  newest = made.pop() else Difference { tool: :wall, added: [], taken: [] }
+  wanted = without(before.value, newest.added) + newest.taken
+  expect world.yard.obstacles.size == wanted.size
+    and without(wanted, world.yard.obstacles).is_empty()
 }

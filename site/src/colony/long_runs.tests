@@ -91,7 +91,7 @@ type Scrawls = List<Scrawl> where it.size <= 10
 // These places run a little way off the slab on every side.
 fn place_of(spot: (u8, u8)) -> Vec2 { vec2(F32(spot.0 *% 37) * 1.4, F32(spot.1 *% 91) * 0.9) - 20 }
 
-test "the rules hold whatever the viewer draws" (scrawls: Scrawls) {
+test "the rules hold whatever the viewer draws, and then undoes" (scrawls: Scrawls) {
   set_time_limit(3m)
   var world = World.under_way(:garden, scrawls.size)
   for scrawl in scrawls {
@@ -100,6 +100,36 @@ test "the rules hold whatever the viewer draws" (scrawls: Scrawls) {
     expect_ants_on_open_ground(world)
     run_checked(edit world, 1)
   }
+
+  for _ in 0..world.history.changes.size {
+    tools.undo(edit world) catch :cracker_in_the_way {}
+    expect_ants_on_open_ground(world)
+    run_checked(edit world, 1)
+  }
+}
+
+// Every two seconds, the wall comes back if it can, and is rubbed out again.
+test "the rules hold while an erased wall keeps coming back among crews and ants" {
+  set_time_limit(3m)
+  var world = World.under_way(:bare, each(1, 2)), refusals = 0
+  across = [vec2(200, -5), vec2(200, 195)]
+  tools.apply(edit world, Stroke { tool: :wall, path: across })
+  for y in [F32(50), 140] {
+    tools.apply(edit world, Stroke { tool: :cracker, path: [vec2(150, y)] })
+  }
+
+  for _ in 0..30 {
+    if not world.yard.obstacles.is_empty() {
+      tools.apply(edit world, Stroke { tool: :erase, path: across })
+    }
+
+    run_checked(edit world, 1)
+    tools.undo(edit world) catch :cracker_in_the_way { refusals += 1 }
+    expect_ants_on_open_ground(world)
+    run_checked(edit world, 1)
+  }
+
+  expect 0 < refusals < 30 and world.delivered == 2
 }
 
 test "sixteen crackers jammed against a solid wall stay apart, and no cracker or ant gets through" {

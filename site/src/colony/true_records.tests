@@ -86,6 +86,7 @@ fn expect_true_record(world: World, number: Int, diary: Diary) {
 type Deed =
   | use(tool: Tool, from: (u8, u8), to: (u8, u8))
   | erase_one(u8)
+  | undo
   | set_memory(u8)
   | let_pass(u8)
 
@@ -108,6 +109,7 @@ test "whatever the viewer does, each moment of a replay is one that really was" 
       :erase_one(which) => if world.yard.loads.get(which % 3)?.pose.center is some(at) {
         strokes.tap(edit world, :erase, at.x, at.y)
       }
+      :undo => tools.undo(edit world) catch :cracker_in_the_way {}
       :set_memory(halves) => world.memory_seconds = F32(halves % 21) / 2
       :let_pass(ticks) => for _ in 0..ticks % 101 {
         world.step()
