@@ -15,7 +15,7 @@ h1 { margin: 0; font-size: 1.35rem; font-style: italic; font-weight: 500; color:
 .stage { grid-area: stage; container: stage / inline-size; position: relative; display: grid; place-items: center; overflow: hidden; }
 canvas { position: absolute; inset: 0; width: 100%; height: 100%; touch-action: none; cursor: crosshair; }
 
-.tools { flex: none; }
+.toolbar { display: flex; flex: none; align-items: center; gap: 0.4rem; }
 footer [aria-pressed="true"], .journeys [aria-current="true"] { background: #f7d183; color: #2a1c05; }
 .hint { flex: 1; color: #e8dfc8; }
 
@@ -72,10 +72,19 @@ dialog h2 { outline: none; }
 .arguing { color: #ff5f93; }
 .discovering { color: #6dffb4; }
 
+@media (max-width: 1080px) {
+  .hint { font-size: 0.8rem; }
+}
+
 @media (max-width: 980px) {
   main > header, main > footer { flex-wrap: wrap; justify-content: center; padding-inline: 0.5rem; }
   .story, .hint { flex-basis: 100%; order: 1; text-align: center; font-size: 0.8rem; }
   .legend { top: 0.2rem; bottom: auto; }
+}
+
+/* The footer has several rows here, and a refusal mustn't cover the tools or Undo. */
+@media (max-width: 800px) {
+  .toasts { --toasts-inset: auto 1rem 10.5rem auto; }
 }
 
 @media (max-width: 800px) and (orientation: portrait) {
@@ -91,6 +100,10 @@ dialog h2 { outline: none; }
   .journeys-button svg { display: none; }
   h1 { font-size: 1.1rem; }
   .tools svg { display: none; }
+}
+
+@media (max-width: 355px) {
+  .tools button { padding-inline: 0.45rem; }
 }
 
 @container stage (max-width: 480px) {

@@ -264,7 +264,7 @@ test "keys pick up a tool, pause the world and open the help" {
   expect tab.is_visible("Play")
   tab.press("?")
   expect tab.has_text(css("dialog"), "still remembers the way")
-  expect tab.texts(css("dialog p b")) == ["Journeys", "Watch", "Try again"]
+  expect tab.texts(css("dialog p b")) == ["Undo", "Journeys", "Watch", "Try again"]
   expect tab.has_text(css("dialog"), "Show or hide the journeys")
   tab.click("Close")
   expect tab.count(css("dialog")) == 0

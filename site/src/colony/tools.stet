@@ -57,6 +57,7 @@ pub fn apply(edit world: World, stroke: Stroke) {
   claim if fails or stroke.tool == :cracker {
     identical(world.yard.obstacles, old world.yard.obstacles)
   }
+
   claim if world.yard.obstacles != old world.yard.obstacles {
     spec dropped = if old world.history.changes.size == 20 { 1 } else { 0 }
     spec added = Change { tool: stroke.tool, before: old world.yard.obstacles }

@@ -8,7 +8,7 @@ import ./journeys
 import ./session
 import ./watching
 
-type Action = pick_up(Tool) | pause | hurry | list | go_back | explain
+type Action = pick_up(Tool) | undo | pause | hurry | list | go_back | explain
 
 const commands = [
   Command { id: Action.pick_up(:cracker), label: "Cracker", keys: "c" },
@@ -16,6 +16,8 @@ const commands = [
   Command { id: Action.pick_up(:door), label: "Door", keys: "d" },
   Command { id: Action.pick_up(:pebble), label: "Pebble", keys: "b" },
   Command { id: Action.pick_up(:erase), label: "Erase", keys: "e" },
+  Command { id: Action.undo, label: "Undo", keys: "z" },
+  Command { id: Action.undo, label: "Undo", keys: "mod+z" },
   Command { id: Action.pause, label: "Pause or play", keys: "p" },
   Command { id: Action.hurry, label: "Fast forward", keys: "f" },
   Command { id: Action.list, label: "Show or hide the journeys", keys: "j" },
@@ -31,6 +33,8 @@ pub fn press_key(event: KeyEvent) {
   wanted = @listener.press(event, usable) else return
   match wanted {
     :pick_up(tool) => hand.pick_up(tool)
+    // There's no redo, so a key that's held down mustn't run through the strokes.
+    :undo => if not event.repeat { session.undo() }
     :pause => session.toggle_pause()
     :hurry => session.toggle_hurry()
     :list => journeys.toggle()
@@ -55,6 +59,12 @@ pub view Help() {
         <p>
           "An ant that has only just taken hold still remembers the way. It glows, and steers for "
           "a few seconds, until it forgets and goes along with the rest."
+        </p>
+        <p>
+          <b>"Undo"</b>
+          " takes back your latest wall, door, pebble or erasing, and goes back 20 strokes. There's "
+          "no redo. It leaves crackers alone, so it's refused while one lies where a wall or a "
+          "pebble would come back."
         </p>
         <p>
           <b>"Journeys"</b>

@@ -4,7 +4,7 @@ import widgets/toasts
 import ../colony/replay { Replay }
 import ../colony/scenes { Scene }
 import ../colony/ticks { tick_seconds }
-import ../colony/tools { Refusal, Stroke }
+import ../colony/tools { Refusal, Stroke, Tool }
 import ../colony/world { World }
 
 const first_seed = 3
@@ -20,6 +20,9 @@ pub var replay: Replay? = none
 pub live is_watching = @replay is not none
 pub live is_paused = @replay?.is_paused else @is_world_paused
 pub live is_hurried = @replay?.is_hurried else @is_world_hurried
+
+// The tool of the stroke that Undo would take back.
+pub live next_undo: Tool? = if @is_watching { none } else { @current.history.changes.last()?.tool }
 
 // Time that has passed, but isn't yet a whole tick.
 var unspent = tick_seconds / 4.0
@@ -71,6 +74,11 @@ pub fn apply(stroke: Stroke) {
   land_crackers_if_paused()
 }
 
+pub fn undo() {
+  if @is_watching { return }
+  tools.undo(edit @current) catch refusal { toasts.show(explain(refusal)) }
+}
+
 pub fn try_again(number: Int) {
   leave_replay()
   tools.try_again(edit @current, number) catch refusal { toasts.show(explain(refusal)) }
@@ -85,8 +93,8 @@ fn land_crackers_if_paused() {
 }
 
 table explain(refusal: Refusal) -> Str {
-  :no_room           => "There's no room for that there."
-  :too_many_crackers => "The ants have their jaws full. Let them finish a cracker first."
-  :no_wall           => "A door needs a wall. Tap on one."
+  :no_room            => "There's no room for that there."
+  :too_many_crackers  => "The ants have their jaws full. Let them finish a cracker first."
+  :no_wall            => "A door needs a wall. Tap on one."
   :cracker_in_the_way => "A cracker is in the way. Undo again once it has moved, or erase it."
 }

@@ -1,4 +1,4 @@
-// The row of tools, and a line on how to use the one that's in hand.
+// The row of tools, Undo, and a line on how to use the one that's in hand.
 import icons { Icon }
 import ../colony/tools { Tool }
 import ./hand
@@ -28,14 +28,33 @@ table hint_for(tool: Tool) -> Str {
   :erase   => "Rub out walls, pebbles and crackers."
 }
 
+table undo_label(tool: Tool?) -> Str {
+  some(:wall)   => "Undo wall"
+  some(:door)   => "Undo door"
+  some(:pebble) => "Undo pebble"
+  some(:erase)  => "Undo erasing"
+  else          => "Undo"
+}
+
 pub view Toolbar() {
-  <div class="segmented tools" role="group" aria-label="Tools">
-    for tool in Tool.all {
-      <button aria-pressed={tool == hand.tool} on.click={hand.pick_up(tool)}>
-        <Icon name={icon_of(tool)}/>
-        {label_of(tool)}
-      </button>
-    }
+  <div class="toolbar">
+    <div class="segmented tools" role="group" aria-label="Tools">
+      for tool in Tool.all {
+        <button aria-pressed={tool == hand.tool} on.click={hand.pick_up(tool)}>
+          <Icon name={icon_of(tool)}/>
+          {label_of(tool)}
+        </button>
+      }
+    </div>
+    <button
+      class="undo icon"
+      aria-label={undo_label(session.next_undo)}
+      data-tip={undo_label(session.next_undo)}
+      disabled={session.next_undo is none}
+      on.click={session.undo()}
+    >
+      <Icon name={icons.undo_2}/>
+    </button>
   </div>
   <p class="hint">
     if session.is_watching {
