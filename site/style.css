@@ -37,10 +37,11 @@ dialog h2 { outline: none; }
 .legend, .tag { position: absolute; padding: 0.1rem 0.8rem; border-radius: 1rem; background: #11170fd0; font-size: 0.8rem; pointer-events: none; }
 .mood::before { content: ""; display: inline-block; width: 0.75em; height: 0.75em; margin-right: 0.4em; border: 2px solid; border-radius: 50%; }
 
-.journeys { grid-area: list; width: min(23rem, 45vw); padding: 0 0.8rem; overflow-y: auto; outline-offset: -2px; font-variant-numeric: tabular-nums; }
+.journeys { grid-area: list; width: min(23rem, 45vw); padding: 0 0.2rem; overflow-y: auto; outline-offset: -2px; font-variant-numeric: tabular-nums; }
 .journeys .in-pane { max-width: 30rem; margin-inline: auto; }
-.journeys button { scroll-margin-block: 0.5rem 5.5rem; }
-.journeys tbody tr { display: flex; flex-wrap: wrap; align-items: center; gap: 0.2rem 0.5rem; padding: 0.5rem 0; }
+/* A highlighted row is nearly the color of a button, so each has an edge. */
+.journeys button { border: 1px solid var(--muted-foreground); scroll-margin-block: 0.5rem 5.5rem; }
+.journeys tbody tr { display: flex; flex-wrap: wrap; align-items: center; gap: 0.2rem 0.5rem; padding: 0.5rem 0.6rem; }
 .journeys tbody tr > * { display: flex; flex: none; align-self: center; align-items: center; gap: 0.3rem; order: 1; width: auto; min-height: 0; margin: 0; padding: 0; }
 .journeys tbody .standing { flex: 1 1 0; flex-direction: column; align-items: start; justify-content: center; gap: 0; line-height: 1.15; white-space: normal; }
 .journeys tbody .figure { order: 3; margin-right: 0.3rem; font-size: 0.8rem; }

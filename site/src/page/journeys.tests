@@ -59,6 +59,23 @@ test "the button or J shows and hides the list, whose rows are the world's, newe
   expect numbers(tab).size == 5
 }
 
+test "a highlighted row has room around its text and its buttons" {
+  set_time_limit(5m)
+  tab = open_tab("/")
+  tab.click("Journeys")
+  for width in [1100, 390] {
+    tab.resize(width, 780)
+    tab.hover("Try again: journey 5")
+    row = tab.bounding_box(css("tbody tr:first-child"))
+    parts = tab.bounding_boxes(css("tbody tr:first-child :is(b, .figure, li, button)"))
+    expect parts.size == 11
+    for part in parts {
+      expect row.x + 8 <= part.x and part.x + part.width <= row.x + row.width - 8
+      expect row.y + 6 <= part.y and part.y + part.height <= row.y + row.height - 6
+    }
+  }
+}
+
 test "a row follows its cracker home, and counts only the memory under which time passed" {
   set_time_limit(5m)
   tab = open_paused_on_bare_slab()
