@@ -20,7 +20,7 @@ A free ant that you build over comes out on nearby ground that it could have wal
 
 The Undo button, `Z`, `Ctrl+Z` or `Cmd+Z` takes back your latest stroke of Wall, Door, Pebble or Erase, whether the world is running or paused. A wall or a pebble goes, a door closes, and what you erased comes back with the same place, shape and look. The ants heed it at once. The button's tooltip says what's next, and it's disabled in a replay or when there's nothing to take back.
 
-- **It goes back 20 strokes,** one for each press, and there's no redo. So holding a key down takes back only one.
+- **It goes back 20 strokes,** one for each press, and there's no redo. So holding `Z` down takes back only one.
 - **A stroke counts only if it changed a wall or a pebble.** Choosing a scene forgets your strokes, and a scene's own walls aren't strokes.
 - **It leaves crackers alone.** It doesn't take one away, move one or bring an erased one back.
 - **It's refused while a cracker lies where a wall or a pebble would come back,** as in a doorway, since a load is never in a wall and only ants move one. The page says so, nothing changes, and that stroke is still next. Press again once the cracker has moved on, or erase it.
@@ -56,6 +56,8 @@ A cracker's tag stays readable whenever the cracker's center is in view. It goes
 | A load moves only if enough ants hold it. | A move is refused unless the load has its quorum, which is never less than two. What's counted is the grips on its own rim that are held. No two loads share an id, and an id is never used again. When the crews take their turn, a load that's short of ants stays put. With its quorum, a short move that has room is made. | That nothing else in a tick moves a load, that the quorum suits the cracker's size, and that the rim has enough grips for it. |
 | A load never passes through a wall. | Each point of a load's rim stays on the slab, and 0.4 mm clear of every wall and pebble, whatever is moved, dropped or built. In every move that's made, no part of the rim touches one, even between its points or partway through. A move is at most 1 mm, and each point is taken to go straight. | That no pebble or wall ends up wholly under a cracker, that the halves of a broken one stay on their side of a wall, and that one outside a walled-in nest doesn't count as home. |
 | Walls and pebbles stay where they're put. | No tick changes them, and a stroke for a cracker, a wall or a pebble takes nothing away. Building adds just the one obstacle, and demolishing removes just the one. | Which parts a door or the eraser takes, and where a new wall is left out. |
+| Undo takes back one stroke at a time, newest first, and leaves the rest. | A stroke is remembered just when it changed a wall or a pebble, which a refused one never does, and the last 20 are kept. A scene starts with none, and no tick or Try again changes them. Undo leaves the walls and pebbles exactly as they were before the newest, and the one before that is then next. It's refused just when one of them couldn't be built for a cracker, and then changes nothing at all. | That a refusal is only for a cracker that's really where something would come back, and that the ants heed the change. The button's name, the keys, and that they do nothing in a replay. |
+| Undo never turns back the time, or the count brought home. | It changes neither, nor any cracker, journey or hold. The rule that a rim stays clear of walls and pebbles covers those that come back. | That the page shows the same. |
 | Crackers don't overlap. | The points of any two rims stay over 1.5 mm apart, and those along one rim are at most 2 mm apart. | That neither lies over any of the other, including the halves of a broken one. |
 | Ants stay on the slab, and out of walls. | No ant is ever off the slab. | That a free ant doesn't cross a wall or get over 0.5 mm into one, that it gets out of a dead end, and what becomes of one that's built over. Carriers aren't kept out of walls. |
 | A journey is a true record. | A snapshot has the shape and place of one of the yard's loads, and that yard's walls and pebbles, so its rim is clear of them. A replay shows only the snapshots that it was given. Their times run from the journey's first moment to its last, at most a quarter of a second apart. Snapshots are only ever added, and the five times add up to the whole. | That each snapshot is of the right cracker at the time shown, with its carriers and mood. The chalk, the distance, the memory, how a journey ended, and which of the five times each tick goes to. Most of these are compared with a diary of every tick. |
@@ -73,7 +75,7 @@ It's in site/src. Start with colony/world.stet.
 
 - **rules/** has most of what's proved. The roster owns the grips and the memories, and the yard owns everything solid. Other code can only propose changes to them.
 - **bakery/** turns a stroke into a cracker.
-- **colony/** is the simulation, which runs on the CPU. Its claims are about a whole tick, a stroke, a carrier's pull and where an ant can be. It also has the records: a logbook of journeys, each made of snapshots, and the replay.
+- **colony/** is the simulation, which runs on the CPU. Its claims are about a whole tick, a stroke and its undoing, a carrier's pull and where an ant can be. It also has the records: a logbook of journeys, each made of snapshots, the replay, and the history of strokes.
 - **picture/** has the shaders. There are no images or meshes.
 - **page/** has the controls, the list and the frame loop.
 

@@ -47,7 +47,7 @@ pub view Toolbar() {
       }
     </div>
     <button
-      class="undo icon"
+      class="icon"
       aria-label={undo_label(session.next_undo)}
       data-tip={undo_label(session.next_undo)}
       disabled={session.next_undo is none}
