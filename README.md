@@ -49,23 +49,25 @@ A cracker's tag stays readable whenever the cracker's center is in view. It goes
 
 ## The rules
 
+A load is a cracker on the slab, and its rim is its outline, which is kept as a ring of points. A snapshot is one moment of a journey.
+
 | Rule | Proved | Only tested |
 |-|-|-|
 | Each grip holds at most one ant. | No two ants ever have the same grip. A free ant that asks for a free grip gets it, and nobody is pushed off. | That an ant asks only for a grip that exists, stands at the one that it holds, and lets go when the load is gone. |
-| An ant pulls toward home only while its own memory lasts. | Every pull on a load is one of its carriers'. While it remembers, an ant pulls the way that it knew when it took hold. After that it pulls just the same wherever it is and whatever it once knew, given its lean and the motion that it feels. Each tick of the world shortens a carrier's memory, and it can't renew that without letting go. | That the remembered way leads home, that memory starts out as long as you set it, and how the pulls add up to a move. That the nest gets no say through the stored lean or the load's motion, that forgetful crews favor no direction, and that they keep up the motion that they feel. |
-| A load moves only if enough ants hold it. | A move is refused unless the load has its quorum, which is never less than two. What's counted is the grips on its own rim that are held. No two loads share an id, and an id is never used again. When the crews take their turn, a load that's short of ants stays put. With its quorum, a short move that has room is made. | That nothing else in a tick moves a load, that the quorum suits the cracker's size, and that the rim has enough grips for it. |
-| A load never passes through a wall. | Each point of a load's rim stays on the slab, and 0.4 mm clear of every wall and pebble, whatever is moved, dropped or built. In every move that's made, no part of the rim touches one, even between its points or partway through. A move is at most 1 mm, and each point is taken to go straight. | That no pebble or wall ends up wholly under a cracker, that the halves of a broken one stay on their side of a wall, and that one outside a walled-in nest doesn't count as home. |
-| Walls and pebbles stay where they're put. | No tick changes them, and a stroke for a cracker, a wall or a pebble takes nothing away. Building adds just the one obstacle, and demolishing removes just the one. | Which parts a door or the eraser takes, and where a new wall is left out. |
-| Undo takes back one stroke at a time, newest first, and leaves the rest. | A stroke is remembered just when it changed a wall or a pebble, which a refused one never does, and the last 20 are kept. A scene starts with none, and no tick or Try again changes them. Undo leaves the walls and pebbles exactly as they were before the newest, and the one before that is then next. It's refused just when one of them couldn't be built for a cracker, and then changes nothing at all. | That a refusal is only for a cracker that's really where something would come back, and that the ants heed the change. The button's name, the keys, and that they do nothing in a replay. |
-| Undo never turns back the time, or the count brought home. | It changes neither, nor any cracker, journey or hold. The rule that a rim stays clear of walls and pebbles covers those that come back. | That the page shows the same. |
+| An ant pulls toward home only while its own memory lasts. | Only a load's own carriers pull on it. One that remembers pulls the way that it knew when it took hold. One that has forgotten goes by whim and by the motion that it has felt, wherever it is and whatever it once knew. Each tick shortens a carrier's memory, and none renews it while the ant holds on. | That the remembered way leads home, that memory starts out as long as you set it, and how the pulls add up to a move. That nothing else draws a load toward the nest, so that a crew that has forgotten keeps going and favors no direction. |
+| A load moves only if enough ants hold it. | A move is refused unless the load has the crew that it needs, which is never less than two. Only ants on its own grips count. With that crew, a short move that has room is made. | That nothing but its crew moves a load, that the crew it needs suits its size, and that its rim has enough grips for them. |
+| A load never passes through a wall. | Each point of a rim stays on the slab, and 0.4 mm clear of every wall and pebble, whatever is moved, dropped, built or undone. No part of a rim touches one during a move either, taking each point to go straight for its step of at most 1 mm. | That no pebble or wall ends up wholly under a cracker, that the halves of a broken one stay on their side of a wall, and that one outside a walled-in nest doesn't count as home. |
+| Walls and pebbles stay where they're put. | Time never changes them, and adding a cracker, a wall or a pebble takes none of them away. | Where a new wall is left out, and which parts a tap of Door or Erase takes. A door that's dragged across a gap is cut in the wrong place (REVIEWS.md). |
+| Undo takes back one stroke at a time, newest first, and leaves the rest. | The last 20 strokes that changed a wall or a pebble are remembered, and no others. A scene starts with none, and neither time nor Try again adds or loses one. Undo puts the walls and pebbles exactly as they were before the newest, and the one before that is then next. A refused Undo changes nothing. | That Undo is refused only when a cracker is really in the way, and that the ants heed the change. The button's name, the keys, and that they do nothing in a replay. |
+| Undo never turns back the time, or the count brought home. | It changes neither. It also moves no cracker, makes no ant let go, and leaves each journey so far as it was. | That the page shows the same. What a crew does next isn't covered: after an Undo it can wrongly count as finding a way, and so gnaw its cracker later (REVIEWS.md). |
 | Crackers don't overlap. | The points of any two rims stay over 1.5 mm apart, and those along one rim are at most 2 mm apart. | That neither lies over any of the other, including the halves of a broken one. |
 | Ants stay on the slab, and out of walls. | No ant is ever off the slab. | That a free ant doesn't cross a wall or get over 0.5 mm into one, that it gets out of a dead end, and what becomes of one that's built over. Carriers aren't kept out of walls. |
-| A journey is a true record. | A snapshot has the shape and place of one of the yard's loads, and that yard's walls and pebbles, so its rim is clear of them. A replay shows only the snapshots that it was given. Their times run from the journey's first moment to its last, at most a quarter of a second apart. Snapshots are only ever added, and the five times add up to the whole. | That each snapshot is of the right cracker at the time shown, with its carriers and mood. The chalk, the distance, the memory, how a journey ended, and which of the five times each tick goes to. Most of these are compared with a diary of every tick. |
-| Nothing changes a journey once it has ended. | No method changes one that has ended. When another ends, the rest stay just as they were, except that the one that ended first makes way for a 31st. | That the logbook itself is only replaced by choosing a scene, and what the list shows of it. |
-| Listing and watching change nothing in the world. | Playing a replay or moving its slider doesn't change its journey. | The rest. A replay holds no way to reach the world, and a page that's been watched is compared with one that hasn't. |
-| The rules hold for a cracker that's tried again. | It goes into the same yard, so the rules above cover it. Trying again changes no wall, pebble or hold, is refused with 16 on the slab, and adds no journey when it's refused. | That it has the same shape, place and angle, or lands nearby. |
+| A journey is a true record. | A snapshot has a real cracker's shape and place, and the walls and pebbles that stood when it was taken. A replay shows nothing but snapshots, and the times that it gives them cover the whole journey, at most a quarter of a second apart. A journey never loses or alters a snapshot, and its five times add up to the whole. | That a journey keeps the world's time, and that each snapshot is of the right cracker at the time shown, with its carriers and mood. The chalk, the distance, the memory, how a journey ended, and which of the five times each tick goes to. Most of these are compared with a diary of every tick. |
+| Nothing changes a journey once it has ended. | An ended journey can't be changed. When another ends, the rest stay just as they were, except that the one that ended first makes way for a 31st. | That only choosing a scene empties the list, and what the list shows. |
+| Listing and watching change nothing in the world. | Playing a replay or moving its slider doesn't change its journey. | That the world is left alone. A page that's been watched is compared with one that hasn't. |
+| The rules hold for a cracker that's tried again. | The rules above cover it like any other. Trying again changes no wall or pebble, and makes no ant let go. It's refused with 16 on the slab, and a refusal adds no journey. | That it's dropped when there's room, with the same shape, place and angle, or else lands nearby. |
 
-The proofs say nothing of a call that panics, and indexes and sums are checked at run time. It's only tested that a cracker has the shape that you drew, that it gets home or is gnawed in two, and when a crew counts as having found a way.
+The proofs are about the simulation. It's only tested that the page hands it your strokes and keys, and shows its answers. They also say nothing of a step that stops with an error, as one would if an index or a sum went out of range. It's only tested that a cracker has the shape that you drew, that it gets home or is gnawed in two, and when a crew counts as having found a way.
 
 Nothing about the picture is proved. Page tests look in it for the slab, the nest, walls, doors, pebbles, crackers, ants, arrows and the four colors of chalk, and check replays and where tags go. None looks for the morsels that ants take indoors. Bricks are straight, so at a sharp bend they cut the wall's real corner by a few millimeters. It has only been run on a software GPU, so its frame rate on a real one isn't known.
 
