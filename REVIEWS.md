@@ -34,3 +34,41 @@ README.md allows each of these, or says nothing of it.
 - On the page: Undo's name and tooltip after each press, Enter held on the button, Z with the help or the menu open, a stroke that ends off the canvas, losing the GPU in a replay, 150 random steps, and a replay in four windows from 320 by 568 to 820 by 1180.
 
 A real GPU and a real touch screen weren't tried.
+
+## 2027-01-08, again, at e02142e
+
+This review looked where the one above didn't, above all at phones. The code hasn't changed, so bugs 1 and 2 are still open. The three below were seen on the page, in Chromium with a software GPU. "With touch" means that `tab.add_touch_screen()` came before the page loaded. That makes the buttons larger, and none of the project's tests does it. Sizes are the window's, and other fonts may shift them a little.
+
+### Bugs
+
+**3. On a small phone, or one that's held sideways, a replay has no picture.**
+
+- **Input:** With touch, in a window of 320 by 568 or of 750 by 342, pause, tap Journeys, and watch journey 5.
+- **Right answer:** The cracker can be seen, with its carriers and its chalk. README.md says that a replay shows them, and that the view takes in the whole journey. The ticket for journeys says that a replay must work on an upright phone.
+- **What it did:** The slider and Back showed, but the picture was 10 px high in the first window and 1 px in the second, with nothing to see in it. It was 0 px at 667 by 331. It was 34 px at 667 by 375 and 48 px at 375 by 553, where the legend covered much of the slab. At 320 by 568, just opening the list left the world's picture 0 px high.
+
+**4. On some upright phones, picking a tool throws away the zoom.**
+
+- **Input:** With touch, in a window of 360 by 700, pause, tap Zoom in twice, and tap Door. Then zoom in on the wall again, and tap Cracker.
+- **Right answer:** The view stays where it was put. Picking a tool says nothing about the view, and zooming in is how a finger aims a door.
+- **What it did:** Door jumped from the closest zoom to the whole slab. Cracker then jumped to the zoom that the page opens with. It also jumps with touch at 360 by 690, 375 by 705 and 375 by 712, and with a mouse at 360 by 640. With touch, it didn't at 360 by 680, 375 by 667, or in any window tried that was 384 px wide or more.
+
+**5. With touch, Undo and Cracker run off the sides of an upright phone.**
+
+- **Input:** With touch, load the page in a window of 360 by 740.
+- **Right answer:** Undo and all five tools are in view. TICKET.md asks for Undo on an upright phone, and its case 8 says so for 390 by 780. The project's own test expects it at widths of 390, 360 and 320.
+- **What it did:** 17 of Undo's 44 px were past the right edge, which cut through its icon, and 14 px of Cracker were past the left. Undo lost 13 px at a width of 320, 9 px at 375, and 2 px in case 8's own window. What's left of each can still be tapped. Both fit at 412.
+
+### For the owner to decide
+
+- **Should a cracker that's wedged in a passage wait for good?** On the bare slab, lay a wall through (110, -2), (160, 89), (225, 89) and (245, 91), and its mirror image about y = 95. Draw a stick from (60, 95) to (110, 95). The crew carries it into the passage, and then drops to 2 or 3 ants of the 5 that it needs. In three runs of three, on the world alone, it was still there after 30 minutes, neither moved nor gnawed. README.md allows a cracker to wait for good, but this one wasn't penned in or short of free ants, and its own crew put it there.
+- **Does a crew get "nearer home" while the nest is walled off?** On the bare slab, lay a wall from edge to edge at x = 255, and draw a square around (20, 95). In its first 25 s it comes over 20 cm nearer the nest, yet it's gnawed in two at 70.5 s, as if it had never moved. On the world alone, some were gnawed under 20 s after their last gain of 12 mm. With a 6 mm slit in that wall the way there does count, and the square lasted 109 s.
+
+### What else was tried, and held
+
+- Each of the five scenes that drop crackers, for 70 minutes on the world alone, which is past the hour at which its clock starts again. None panicked. In each, crackers got home in every ten minutes.
+- Sixteen large crackers at once, as blocks, sticks and meanders, which were all gone in ten minutes. A stick in open passages with walls 12 to 20 mm apart, which got home. A garden with 15,000 discs of wall, for 100 s.
+- Keys: Shift+Z, Alt+Z and the usual keys for redo undo nothing. Z and P work from the Memory slider, and P and B do nothing to the world from the menu. In a replay, Escape closes the help or the menu and leaves the replay open. A replay's slider of 127 moments opens at its end, and Home, the right arrow, P and F work it.
+- A drag with two fingers, with Door in hand, cuts no door and shows no refusal.
+
+A real GPU and a real phone weren't tried.
