@@ -3,10 +3,11 @@ import shading { Vec2 }
 import test_tabs { BoundingBox, BrowserTab, TestColor, css, open_blank_tab, wait }
 
 // The test's GPU is slow, so it only draws when the test looks.
-pub fn open_page() -> BrowserTab {
+pub fn open_page(width: Int = 1100, height: Int = 760, has_touch: Bool = false) -> BrowserTab {
   tab = open_blank_tab()
   tab.add_gpu()
-  tab.resize(1100, 760)
+  if has_touch { tab.add_touch_screen() }
+  tab.resize(width, height)
   tab.set_gpu_drawing(false)
   tab.visit("/")
   tab
