@@ -94,17 +94,25 @@ dialog h2 { outline: none; }
   .replay + .journeys { height: 18dvh; }
 }
 
+/* The tools share whatever width Undo leaves them. */
+@media (max-width: 540px) {
+  .toolbar { width: min(100%, 23rem); }
+  .tools { flex: 1; }
+  .tools button { flex: auto; padding-inline: 0; font-size: 14px; }
+  .tools svg { display: none; }
+}
+
+@media (pointer: coarse) {
+  .tools { height: auto; padding: 0; }
+  .tools button { min-width: 44px; min-height: 44px; }
+}
+
 @media (max-width: 480px) {
   .tally { gap: 0.5rem; font-size: 0.8rem; }
   .journeys-button { padding-inline: 0.5rem; }
   .replay :is(h2, p) { font-size: 0.8rem; }
   .journeys-button svg { display: none; }
   h1 { font-size: 1.1rem; }
-  .tools svg { display: none; }
-}
-
-@media (max-width: 355px) {
-  .tools button { padding-inline: 0.45rem; }
 }
 
 @container stage (max-width: 480px) {
