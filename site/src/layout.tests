@@ -1,7 +1,10 @@
 // These measure the page in windows of many sizes, in pixels. A touch screen makes the controls
 // larger.
-import test_tabs { BoundingBox, BrowserTab, css, open_blank_tab }
-import ./looking { is_inside, open_page }
+import shading { Vec2, vec2 }
+import test_tabs { BoundingBox, BrowserTab, TestColor, css, open_blank_tab, wait }
+import ./colony/world { World }
+import ./looking { is_cracker, is_inside, is_slate, look, open_page }
+import ./page/viewport { Viewport }
 
 with test_tabs
 
@@ -57,4 +60,61 @@ test "at any width from 320, every control is in view, and a finger has room on 
       expect tab.bounding_boxes(css(".toolbar button")).all(box => min(box.width, box.height) >= 44)
     }
   }
+}
+
+fn expect_a_picture(tab: BrowserTab, window: BoundingBox) {
+  picture = tab.bounding_box(css("canvas"))
+  expect is_inside(picture, window) and picture.height * 3 >= window.height
+}
+
+test "on a small or sideways phone, there's a picture with the list or a replay open too" {
+  set_time_limit(10m)
+  (width, height) = each((320, 568), (375, 553), (390, 664), (667, 331), (750, 342))
+  tab = open_page(width: width, height: height, has_touch: true)
+  for button in ["Pause", "Journeys", "Watch journey 5"] {
+    tab.tap(button)
+    expect_a_picture(tab, whole_window(width, height))
+  }
+
+  expect_journey_5(tab)
+  tab.tap("Moment")
+  expect tab.value("Moment") == "25"
+  tab.tap("Play")
+  wait(500ms)
+  expect tab.value("Moment") == "27"
+
+  tab.tap("Back")
+  tab.scroll_by(css(".journeys"), 0, 2000)
+  expect is_inside(tab.bounding_box(css(".journeys")), whole_window(width, height))
+  tab.tap("Try again: journey 1")
+  expect tab.texts(css(".standing small")) == ["again of 1"]
+}
+
+// A twin of the page's world and view says where the replay has its cracker, carriers and chalk.
+fn expect_journey_5(tab: BrowserTab) {
+  look(tab)
+  replay = World.under_way(:garden, 3).replay_of(5) else panic("the garden has five crackers")
+  (picture, page) = (tab.bounding_box(css("canvas")), tab.bounding_box(css("main")))
+  var sight = Viewport()
+  sight.resize(vec2(F32(picture.width), F32(picture.height)), is_upright: page.height > page.width)
+  (top_left, bottom_right) = replay.corners()
+  sight.take_in(top_left, bottom_right)
+
+  seen = replay.snapshot()
+  inside = seen.shape.handles.map(handle => seen.pose.place(handle.at - handle.outward * 2))
+  expect count_colors(tab, sight, inside, is_cracker) > inside.size / 2
+  carriers = seen.carriers.map(ant => ant.at)
+  expect count_colors(tab, sight, carriers, color => color.r > color.b) > carriers.size / 2
+  chalk = replay.chalk().marks[..20].map(mark => mark.pose.place(seen.shape.points[0]))
+  expect count_colors(tab, sight, chalk, color => not is_slate(color)) > chalk.size / 2
+}
+
+fn count_colors(
+  tab: BrowserTab,
+  sight: Viewport,
+  places: [Vec2],
+  is_wanted: fn(TestColor) -> Bool,
+) -> Int {
+  pixels = places.map(place => sight.pixel_of(place).to_f64())
+  pixels.count(pixel => is_wanted(tab.color_at(css("canvas"), pixel.x, pixel.y)))
 }
