@@ -118,3 +118,42 @@ fn count_colors(
   pixels = places.map(place => sight.pixel_of(place).to_f64())
   pixels.count(pixel => is_wanted(tab.color_at(css("canvas"), pixel.x, pixel.y)))
 }
+
+// Most are just past a size at which style.css changes the layout, where it has least room.
+fn window_sizes() -> List<(Int, Int)> {
+  var sizes = List<(Int, Int)>()
+  for width in [320, 375, 481, 541, 667, 801, 981, 1201] {
+    for height in [331, 420, 553, 561, 668, 761, 1000] {
+      if width >= 667 or height >= max(width, 553) { sizes.push((width, height)) }
+    }
+  }
+
+  sizes
+}
+
+test "in any window, the picture has a third of the height, and the list and controls are in reach" {
+  set_time_limit(10m)
+  tab = open_without_gpu(each(true, false))
+  for button in ["Pause", "Journeys", "Watch journey 1", "Journeys"] {
+    tab.click(button)
+    for (width, height) in window_sizes() {
+      tab.resize(width, height)
+      expect_a_picture(tab, whole_window(width, height))
+      expect_controls_in_view(tab, whole_window(width, height))
+      expect_parts_apart(tab, whole_window(width, height))
+    }
+  }
+}
+
+fn expect_parts_apart(tab: BrowserTab, window: BoundingBox) {
+  parts = tab.bounding_boxes(css("header, canvas, .replay, .journeys, footer"))
+  for k, part in parts {
+    expect is_inside(part, window) and not parts[..k].any(other => other.overlaps(part))
+  }
+
+  // The list has room for a row's buttons and its figures.
+  if tab.count(css(".journeys")) > 0 {
+    expect tab.bounding_box(css(".journeys")).height >= 80
+    expect not tab.overflows_horizontally(css(".journeys"))
+  }
+}
