@@ -28,6 +28,7 @@ dialog h2 { outline: none; }
 .tally b { display: inline-block; min-width: 2ch; text-align: right; color: #f7d183; font-variant-numeric: tabular-nums; }
 .tally li:first-child b { min-width: 3ch; }
 
+.dials { display: flex; align-items: center; gap: inherit; }
 .memory { display: flex; align-items: center; gap: 0.5rem; margin: 0; white-space: nowrap; }
 .memory input { width: 7rem; }
 .memory output { width: 5ch; font-variant-numeric: tabular-nums; }
@@ -77,9 +78,15 @@ dialog h2 { outline: none; }
   .hint { font-size: 0.8rem; }
 }
 
-@media (max-width: 980px) {
+@media (pointer: coarse) {
+  .tools { height: auto; padding: 0; }
+  .tools button { min-width: 44px; min-height: 44px; }
+}
+
+/* The story and the hint get rows of their own. */
+@media (max-width: 980px), (max-height: 560px), (max-width: 1200px) and (pointer: coarse) {
   main > header, main > footer { flex-wrap: wrap; justify-content: center; padding-inline: 0.5rem; }
-  .story, .hint { flex-basis: 100%; order: 1; text-align: center; font-size: 0.8rem; }
+  .story, .hint { flex-basis: 100%; order: 2; text-align: center; font-size: 0.8rem; }
   .legend { top: 0.2rem; bottom: auto; }
 }
 
@@ -88,33 +95,51 @@ dialog h2 { outline: none; }
   .toasts { --toasts-inset: auto 1rem 10.5rem auto; }
 }
 
+/* The list takes no more than leaves the picture a third of the window. */
 @media (max-width: 800px) and (orientation: portrait) {
-  .middle { grid-template: "stage" minmax(0, 1fr) "replay" auto "list" auto / 100%; }
-  .journeys { width: auto; height: 32dvh; }
+  .middle { grid-template: "stage" minmax(34dvh, 1fr) "replay" auto "list" minmax(0, auto) / 100%; }
+  .journeys { width: auto; height: 32dvh; max-height: 100%; }
   .replay + .journeys { height: 18dvh; }
 }
 
-/* The tools share whatever width Undo leaves them. */
-@media (max-width: 540px) {
-  .toolbar { width: min(100%, 23rem); }
-  .tools { flex: 1; }
-  .tools button { flex: auto; padding-inline: 0; font-size: 14px; }
-  .tools svg { display: none; }
-}
-
-@media (pointer: coarse) {
-  .tools { height: auto; padding: 0; }
-  .tools button { min-width: 44px; min-height: 44px; }
-}
-
-@media (max-width: 480px) {
+/* A phone has the tools in one row and the dials in another, or both in one if it's sideways. */
+@media (max-width: 540px), (max-width: 980px) and (max-height: 660px) {
+  main > header, main > footer { gap: 0.25rem 0.5rem; padding-block: 0.25rem; }
+  h1 { font-size: 1.1rem; }
   .tally { gap: 0.5rem; font-size: 0.8rem; }
   .journeys-button { padding-inline: 0.5rem; }
+  .journeys-button svg, .tools svg { display: none; }
   .replay :is(h2, p) { font-size: 0.8rem; }
-  .journeys-button svg { display: none; }
-  h1 { font-size: 1.1rem; }
+  .toolbar, .dials { flex: 1 1 19rem; min-width: 0; max-width: 23rem; }
+  .tools, .memory { flex: 1; min-width: 0; }
+  .tools button { flex: auto; padding-inline: 0; font-size: 14px; }
+  .dials { gap: 0; }
+  .memory { gap: 0.3rem; font-size: 14px; }
+  .memory input { flex: 1; width: 0; }
+}
+
+/* Where there's little height, the title, the story and the hint give way to the picture. */
+@media (max-width: 800px) and (max-height: 660px) {
+  h1 { position: absolute; clip-path: inset(50%); }
+}
+
+@media (max-width: 540px) and (max-height: 660px) {
+  .tally { order: 1; flex-basis: 100%; justify-content: center; }
+}
+
+@media (max-width: 800px) and (max-height: 760px), (max-height: 560px) {
+  main:has(.journeys, .replay) :is(.story, .hint) { display: none; }
+}
+
+@media (max-height: 560px) and (orientation: landscape) {
+  .story { display: none; }
 }
 
 @container stage (max-width: 480px) {
   .legend { gap: 0.5rem; font-size: 0.68rem; }
+}
+
+@container stage (max-width: 360px) {
+  .legend { gap: 0.3rem; padding-inline: 0.3rem; }
+  .legend .mood::before { margin-right: 0.2em; }
 }

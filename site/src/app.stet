@@ -13,7 +13,7 @@ view Page() {
   <main class="dark" on.keydown={help.press_key(event)}>
     <Masthead/>
     <div class="middle"><Stage/><ReplayBar/><Journeys/></div>
-    <footer><Toolbar/><Dials/><Help/></footer>
+    <footer><Toolbar/><div class="dials"><Dials/><Help/></div></footer>
     <toasts.ToastList/>
     <tooltips.Tooltips/>
   </main>

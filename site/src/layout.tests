@@ -78,10 +78,11 @@ test "on a small or sideways phone, there's a picture with the list or a replay 
 
   expect_journey_5(tab)
   tab.tap("Moment")
-  expect tab.value("Moment") == "25"
+  middle = tab.value("Moment").to_int() else panic("a slider has a number")
+  expect middle is 25 | 26
   tab.tap("Play")
   wait(500ms)
-  expect tab.value("Moment") == "27"
+  expect tab.value("Moment") == "{middle + 2}"
 
   tab.tap("Back")
   tab.scroll_by(css(".journeys"), 0, 2000)
@@ -123,7 +124,7 @@ fn count_colors(
 fn window_sizes() -> List<(Int, Int)> {
   var sizes = List<(Int, Int)>()
   for width in [320, 375, 481, 541, 667, 801, 981, 1201] {
-    for height in [331, 420, 553, 561, 668, 761, 1000] {
+    for height in [331, 420, 553, 561, 661, 761, 1000] {
       if width >= 667 or height >= max(width, 553) { sizes.push((width, height)) }
     }
   }
