@@ -158,3 +158,30 @@ fn expect_parts_apart(tab: BrowserTab, window: BoundingBox) {
     expect not tab.overflows_horizontally(css(".journeys"))
   }
 }
+
+fn colors_about_the_middle(tab: BrowserTab) -> List<TestColor> {
+  look(tab)
+  picture = tab.bounding_box(css("canvas"))
+  List.filled_by(25, k => {
+    (across, down) = (F64(k % 5 - 2) * 40, F64(k / 5 - 2) * 40)
+    tab.color_at(css("canvas"), picture.width / 2 + across, picture.height / 2 + down)
+  })
+}
+
+test "picking a tool keeps the zoom, and the place in the middle of the picture" {
+  set_time_limit(10m)
+  (width, height, has_touch) =
+    each((360, 590, true), (360, 700, true), (375, 712, true), (360, 640, false))
+  tab = open_page(width: width, height: height, has_touch: has_touch)
+  tab.click("Pause")
+  wait(50ms)
+  for _ in 0..2 { tab.click("Zoom in") }
+  before = colors_about_the_middle(tab)
+  expect tab.is_disabled("Zoom in") and Set.of(before).size > 10
+
+  for tool in ["Door", "Cracker", "Wall", "Pebble", "Erase"] {
+    tab.click(tool)
+    after = colors_about_the_middle(tab)
+    expect tab.is_disabled("Zoom in") and after == before
+  }
+}
