@@ -185,3 +185,34 @@ test "picking a tool keeps the zoom, and the place in the middle of the picture"
     expect tab.is_disabled("Zoom in") and after == before
   }
 }
+
+// The view is fitted to the picture, so a change in its size would move or rescale the view.
+test "in any window, the picture has the same size and place whichever tool is in hand" {
+  set_time_limit(10m)
+  tab = open_without_gpu(each(true, false))
+  pictures = tool_names.map(tool => {
+    tab.click(tool)
+    window_sizes().map(((width, height)) => {
+      tab.resize(width, height)
+      tab.bounding_box(css("canvas"))
+    })
+  })
+
+  expect pictures.all(others => others == pictures[0])
+}
+
+test "no control but those for the view changes the zoom, however much room it leaves the picture" {
+  set_time_limit(10m)
+  tab = open_page(has_touch: true)
+  tab.click("Pause")
+  for height in 560..680 by 30 {
+    tab.resize(360, height)
+    wait(50ms)
+    while tab.is_enabled("Zoom in") { tab.click("Zoom in") }
+    for control in ["Wall", "Door", "Journeys", "Cracker", "Journeys"] {
+      tab.click(control)
+      wait(50ms)
+      expect tab.is_disabled("Zoom in")
+    }
+  }
+}
