@@ -17,7 +17,9 @@ canvas { position: absolute; inset: 0; width: 100%; height: 100%; touch-action: 
 
 .toolbar { display: flex; flex: none; align-items: center; gap: 0.4rem; }
 footer [aria-pressed="true"], .journeys [aria-current="true"] { background: #f7d183; color: #2a1c05; }
-.hint { flex: 1; color: #e8dfc8; }
+.hints { flex: 1; display: grid; align-items: center; color: #e8dfc8; }
+.hints p { grid-area: 1 / 1; margin: 0; line-height: 1.2; }
+.hints .spacer { visibility: hidden; }
 
 dialog h2 { outline: none; }
 .toasts { --toasts-inset: auto 1rem 4.5rem auto; }
@@ -75,7 +77,7 @@ dialog h2 { outline: none; }
 .discovering { color: #6dffb4; }
 
 @media (max-width: 1080px) {
-  .hint { font-size: 0.8rem; }
+  .hints { font-size: 0.8rem; }
 }
 
 @media (pointer: coarse) {
@@ -86,7 +88,7 @@ dialog h2 { outline: none; }
 /* The story and the hint get rows of their own. */
 @media (max-width: 980px), (max-height: 560px), (max-width: 1200px) and (pointer: coarse) {
   main > header, main > footer { flex-wrap: wrap; justify-content: center; padding-inline: 0.5rem; }
-  .story, .hint { flex-basis: 100%; order: 2; text-align: center; font-size: 0.8rem; }
+  .story, .hints { flex-basis: 100%; order: 2; text-align: center; font-size: 0.8rem; }
   .legend { top: 0.2rem; bottom: auto; }
 }
 
@@ -128,7 +130,7 @@ dialog h2 { outline: none; }
 }
 
 @media (max-width: 800px) and (max-height: 760px), (max-height: 560px) {
-  main:has(.journeys, .replay) :is(.story, .hint) { display: none; }
+  main:has(.journeys, .replay) :is(.story, .hints) { display: none; }
 }
 
 @media (max-height: 560px) and (orientation: landscape) {

@@ -1,6 +1,5 @@
 // Turns the pointer's events into strokes of the chosen tool. The wheel, a second finger or another
 // mouse button moves the view instead, and so does any drag in a replay.
-import page
 import shading { Vec2, vec2 }
 import extra/gestures { Motion }
 import ../colony/tools { Stroke, Tool }
@@ -64,11 +63,17 @@ pub fn fit_to(window: Vec2) {
   if watched is not none and @sight_of_world is none { @sight_of_world = @sight }
   @fitted_journey = watched
 
-  room = page.rect(".middle") else panic("the stage is in the middle of the page")
-  @sight.resize(window, is_upright: room.height > room.width)
+  @sight.resize(window, is_upright: is_held_upright())
   if session.replay?.corners() is some((top_left, bottom_right)) {
     @sight.take_in(top_left, bottom_right)
   }
+}
+
+// This goes by the browser's whole window, which nothing on the page can change. One that's nearly
+// square doesn't count, since the bars above and below leave it a wide picture.
+fn is_held_upright() -> Bool {
+  (width, height) = Window.size()
+  height > width * 6 / 5
 }
 
 pub fn turn_wheel(event: PointerEvent) { @sight.follow(gestures.wheel(event, always_zooms: true)) }

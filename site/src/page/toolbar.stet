@@ -56,11 +56,15 @@ pub view Toolbar() {
       <Icon name={icons.undo_2}/>
     </button>
   </div>
-  <p class="hint">
-    if session.is_watching {
-      "Tools do nothing in a replay. Go back to use them."
-    } else {
-      {hint_for(hand.tool)}
-    }
-  </p>
+  <div class="hints">
+    <p class="hint">
+      if session.is_watching {
+        "Tools do nothing in a replay. Go back to use them."
+      } else {
+        {hint_for(hand.tool)}
+      }
+    </p>
+    // These keep room for the longest hint, so that picking a tool doesn't resize the picture.
+    for tool in Tool.all { <p class="spacer">{hint_for(tool)}</p> }
+  </div>
 }

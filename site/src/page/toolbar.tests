@@ -102,9 +102,6 @@ test "an erased pebble and part of a wall come back just as they looked" {
   set_time_limit(5m)
   tab = open_page()
   tab.click("Pause")
-
-  // The canvas's height depends a little on the tool's hint.
-  tab.click("Erase")
   wait(50ms)
   expect tab.is_disabled("Undo")
   before = colors_between(tab, 120, 215, 17)
