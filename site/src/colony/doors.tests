@@ -133,6 +133,14 @@ test "a drag that crosses a wall, or stops just short of it, opens a door as wid
   expect_openings(world, 200, [(95 - (to - from) / 2, 95 + (to - from) / 2)])
 }
 
+test "a finger that slips beside a wall, in any direction, still opens a door there" {
+  var world = World(:bare, 4)
+  lay_wall_across(edit world, 200)
+  slip = direction(F32(each(0..32)) / 5) * 3
+  drag_door(edit world, vec2(208, 95) - slip, vec2(208, 95) + slip)
+  expect_openings(world, 200, [(92, 98)])
+}
+
 test "a door that's wholly in a doorway is refused, and takes nothing from its posts" {
   var world = World(:piano, 4)
   (from, to) = each((F32(85), F32(91)), (86, 104))

@@ -5,6 +5,7 @@ import ../bakery/outline
 import ../bakery/shape { Pose, Shape }
 import ../rules/clearance { Disc }
 import ../rules/yard { Obstacle, Yard }
+import ./doors
 import ./dropping
 import ./history { Change }
 import ./scenes
@@ -70,7 +71,7 @@ pub fn apply(edit world: World, stroke: Stroke) {
   match stroke.tool {
     :cracker => return drop_cracker(edit world, stroke)
     :wall => build_wall(edit world.yard, stroke.path)
-    :door => cut_door(edit world.yard, stroke.doorway())
+    :door => cut_door(edit world.yard, stroke)
     :pebble => place_pebble(edit world, stroke.pebble())
     :erase => erase(edit world, outline.resample(stroke.path, 2))
   }
@@ -150,13 +151,15 @@ fn build_wall(edit yard: Yard, path: [Vec2]) {
   for piece in pieces { _ = yard.build(piece) }
 }
 
-// The door is moved onto the nearest wall, so the aim needn't be exact.
-fn cut_door(edit yard: Yard, door: Circle) {
-  bricks =
-    yard.obstacles.filter(obstacle => obstacle.material == :wall).flat_map(wall => wall.discs)
-  nearest = bricks.min_by(disc => slab.distance_to(disc, door.center)) else fail Refusal.no_wall
-  if slab.distance_to(nearest, door.center) > max(door.radius, 8) { fail Refusal.no_wall }
-  trim_walls(edit yard, disc => slab.distance_to(disc, nearest.center.in_mm()) >= door.radius)
+fn cut_door(edit yard: Yard, stroke: Stroke) {
+  center = doors.aim(stroke, yard.obstacles) else fail Refusal.no_wall
+  radius = stroke.doorway().radius
+  walls = yard.obstacles.filter(obstacle => obstacle.material == :wall)
+  if walls.all(wall => wall.discs.all(disc => slab.distance_to(disc, center) >= radius)) {
+    fail Refusal.no_wall
+  }
+
+  trim_walls(edit yard, disc => slab.distance_to(disc, center) >= radius)
 }
 
 fn place_pebble(edit world: World, circle: Circle) {
