@@ -67,6 +67,11 @@ pub fn apply(edit world: World, stroke: Stroke) {
     identical(world.history, old world.history)
   }
 
+  // It leaves every crew's progress as it was.
+  claim if stroke.tool != :cracker {
+    every id, haul in world.hauls { identical(old world.hauls.get(id), some(haul)) }
+  }
+
   before = copy world.yard.obstacles
   match stroke.tool {
     :cracker => return drop_cracker(edit world, stroke)
@@ -100,6 +105,9 @@ pub fn undo(edit world: World) {
   claim world.tick == old world.tick and world.delivered == old world.delivered
   claim identical(world.yard.loads, old world.yard.loads)
   claim identical(world.logbook, old world.logbook) and identical(world.roster, old world.roster)
+
+  // It leaves every crew's progress as it was.
+  claim identical(world.hauls, old world.hauls)
 
   newest = world.history.changes.last() else return
   if not world.yard.restore(newest.before) { fail Refusal.cracker_in_the_way }

@@ -1,7 +1,4 @@
 import shading { vec2 }
-import ../bakery/recipes { Recipe }
-import ../rules/roster { Grip }
-import ./haul { Mood }
 
 const top_to_bottom = [vec2(150, -20), vec2(150, 210)]
 
@@ -93,57 +90,4 @@ test "rubbing out nothing makes no difference to a crew that's stuck" {
       expect world.hauls[id].mood == haul.mood and world.hauls[id].stalled == haul.stalled
     }
   }
-}
-
-fn world_with_a_crew() -> World {
-  var world = World(:bare, 1)
-  expect world.add_load(Frozen.of(Recipe.round.bake()), Pose { center: vec2(100, 95) }) == 0
-  for id in 0..20 {
-    expect world.roster.take_hold(id, Grip { load: 0, place: id }, vec2(1, 0), 0)
-  }
-
-  world
-}
-
-// The load is carried to `x`, and then its crew's progress is reviewed for some ticks.
-fn mood_after(edit world: World, x: F32, ticks: Int) -> Mood {
-  while world.yard.loads[0].pose.center.x != x {
-    at = world.yard.loads[0].pose.center
-    step = (x - at.x).clamp(-0.5, 0.5)
-    expect world.yard.carry(0, Pose { center: at + vec2(step, 0) }, world.roster)
-  }
-
-  for _ in 0..ticks {
-    world.hauls[0].review(world.yard.loads[0], world.roster, world.home.at(vec2(x, 95)))
-  }
-
-  world.hauls[0].mood
-}
-
-// The strokes are between the crew and the nest, and never shut it in.
-test "whatever is built, a crew finds a way only by getting farther than it has been" (
-  tool: Tool,
-  x: u8,
-  top: u8,
-  bottom: u8,
-) {
-  var world = world_with_a_crew()
-  expect mood_after(edit world, 100, 1) == :lost and mood_after(edit world, 40, 8 * 60) == :lost
-  across = 200 + F32(x) / 8
-  path = [vec2(across, 30 + F32(top) / 2), vec2(across, 30 + F32(bottom) / 2)]
-  apply(edit world, Stroke { tool, path }) catch :no_wall {}
-
-  expect mood_after(edit world, 100, 1) == :lost
-  expect mood_after(edit world, 130, 1) == :discovering
-}
-
-test "a door is a discovery once a walled-in crew makes for it, and not when it's cut" {
-  var world = world_with_a_crew()
-  expect mood_after(edit world, 100, 1) == :lost
-  apply(edit world, Stroke { tool: :wall, path: top_to_bottom })
-  expect mood_after(edit world, 100, 8 * 60) == :lost
-
-  apply(edit world, tap(:door, 150, 95))
-  expect mood_after(edit world, 100, 1) == :lost
-  expect mood_after(edit world, 115, 1) == :discovering
 }
