@@ -151,6 +151,14 @@ fn Field.shorten(edit self, k: Int, room: F32) -> Bool {
   true
 }
 
+// The walk's length, or none if there's no way. There's none at the very edge of an obstacle either,
+// where the length would be blended with `no_way`.
+pub fn Field.walk_from(self, place: Vec2) -> F32? {
+  (k, _) = corner_before(place)
+  corners = [k, k + 1, k + columns, k + columns + 1]
+  if corners.all(corner => @values[corner] < no_way) { @at(place) } else { none }
+}
+
 // The direction of a spot that's a little way along the shortest walk, or none if there's no walk.
 pub fn Field.bearing(self, from: Vec2) -> Vec2? {
   var at = from

@@ -1,15 +1,12 @@
 // How one load's journey is going.
 import shading { Vec2, mix }
 import ../rules/roster { Roster, Ticks }
-import ../rules/yard { Load }
-import ./field
+import ../rules/yard { Load, Obstacle }
 import ./motion { Motion, Tug }
+import ./progress { Progress }
 import ./ticks { ticks_a_second }
 
 pub const fall_length = ticks_a_second * 2 / 5
-
-// A crew makes progress when it gets this many millimeters nearer home than it has ever been.
-const step_of_progress = 12
 
 // Progress that comes after this long without any is a discovery.
 const long_stall = 7 * ticks_a_second
@@ -33,8 +30,8 @@ pub data Haul {
   // The share of the crew's effort that has lately been spent against each other.
   discord: F32 = 0,
 
-  // The shortest walk home that the load has had, and how long the crew has failed to better it.
-  record: F32 = field.no_way,
+  // How near home the load has been, and how long the crew has failed to better that.
+  progress: Progress = Progress(),
   stalled: Ticks = 0,
   elation: Ticks = 0,
 }
@@ -51,18 +48,14 @@ pub fn Haul.note_effort(edit self, tugs: [Tug], moved: Motion) {
   @motion = moved
 }
 
-// The viewer has changed the load's walk home. A detour isn't held against the crew, and a short
-// cut isn't progress until the crew takes it.
-pub fn Haul.note_new_map(edit self, walk_before: F32, walk_after: F32) {
-  if walk_after > walk_before {
-    @record += walk_after - walk_before
-  } else if walk_after < walk_before {
-    @record = min(@record, walk_after)
-  }
-}
-
 // One tick passes. This is the viewer's knowledge of the crew, and doesn't steer it.
-pub fn Haul.review(edit self, load: Load, roster: Roster, walk_home: F32) {
+pub fn Haul.review(
+  edit self,
+  load: Load,
+  roster: Roster,
+  walk_home: F32?,
+  obstacles: Frozen<List<Obstacle>>,
+) {
   @falling = max(@falling - 1, 0)
   @count_crew(load, roster)
   if @crew < load.shape.quorum {
@@ -70,7 +63,7 @@ pub fn Haul.review(edit self, load: Load, roster: Roster, walk_home: F32) {
     return
   }
 
-  @note_progress(walk_home)
+  @note_progress(walk_home, obstacles)
   @mood = mood_of(@elation > 0, @discord > 0.42, @leaders > 0)
 }
 
@@ -95,11 +88,11 @@ fn Haul.count_crew(edit self, load: Load, roster: Roster) {
   if @crew > 0 { @is_found = true }
 }
 
-fn Haul.note_progress(edit self, walk_home: F32) {
+fn Haul.note_progress(edit self, walk_home: F32?, obstacles: Frozen<List<Obstacle>>) {
   @elation = max(@elation - 1, 0)
   @stalled += 1
-  if walk_home < @record - step_of_progress {
+  if @progress.follow(walk_home, obstacles) {
     if @stalled > long_stall { @elation = 2 * ticks_a_second }
-    (@record, @stalled) = (walk_home, 0)
+    @stalled = 0
   }
 }

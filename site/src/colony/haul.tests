@@ -10,27 +10,27 @@ test "a crew waits, is led, gets lost, argues, and then makes a discovery" {
   _ = solids.drop(Frozen.of(Recipe.square.bake()), Pose { center: vec2(50, 50) })
   load = solids.loads[0]
   var haul = Haul(load)
-  haul.review(load, crew, 200)
+  haul.review(load, crew, 200, solids.obstacles)
   expect haul.mood == :waiting and not haul.is_found
 
   for ant in 0..20 {
     _ = crew.take_hold(ant, Grip { load: 0, place: ant }, east, ant % 2)
   }
 
-  haul.review(load, crew, 200)
+  haul.review(load, crew, 200, solids.obstacles)
   expect (haul.mood, haul.crew, haul.leaders) == (:led, 20, 10)
 
   crew.fade_memories()
-  haul.review(load, crew, 180)
+  haul.review(load, crew, 180, solids.obstacles)
   expect haul.mood == :lost
 
   for _ in 0..8 * 60 {
     haul.note_effort([Tug { arm: east, force: east }, Tug { arm: east, force: -east }], Motion {})
-    haul.review(load, crew, 175)
+    haul.review(load, crew, 175, solids.obstacles)
   }
 
   expect haul.mood == :arguing
-  haul.review(load, crew, 160)
+  haul.review(load, crew, 160, solids.obstacles)
   expect haul.mood == :discovering
 }
 
@@ -45,9 +45,9 @@ test "progress is a discovery only after seven seconds without any, and then for
   var haul = Haul(load), green_ticks = 0
 
   (stall, wanted) = each((7 * 60, 0), (7 * 60 + 1, 2 * 60))
-  for _ in 0..stall { haul.review(load, crew, 200) }
+  for _ in 0..stall { haul.review(load, crew, 200, solids.obstacles) }
   for _ in 0..5 * 60 {
-    haul.review(load, crew, 180)
+    haul.review(load, crew, 180, solids.obstacles)
     if haul.mood == :discovering { green_ticks += 1 }
   }
 

@@ -47,7 +47,12 @@ fn world_with_a_crew(cracker: Shape = Recipe.round.bake()) -> World {
 fn carry_by(edit world: World, step: Vec2) {
   center = world.yard.loads[0].pose.center + step
   expect world.yard.carry(0, Pose { center }, world.roster)
-  world.hauls[0].review(world.yard.loads[0], world.roster, world.home.at(center))
+  world.hauls[0].review(
+    world.yard.loads[0],
+    world.roster,
+    world.home.walk_from(center),
+    world.yard.obstacles,
+  )
 }
 
 // The load is carried to `x`, and then stands there for some ticks.
@@ -96,12 +101,12 @@ fn stuck_at(x: F32) -> World {
   world
 }
 
-// Any stroke but a cracker's, on or near that wall. It may shut off the nest.
+// Any stroke but a cracker's, on or near that wall. It may shut off the nest, or be refused.
 fn scrawl(edit world: World, edit dice: Dice) {
   tool = Tool.all[dice.between(1, 5).to_int_clamped(1, 4)]
   x: F32 = if dice.chance(0.7) { 200 } else { dice.between(180, 240) }
   path = [vec2(x, dice.between(-30, 120)), vec2(x, dice.between(30, 210))]
-  tools.apply(edit world, Stroke { tool, path }) catch :no_wall {}
+  tools.apply(edit world, Stroke { tool, path }) catch _ {}
 }
 
 // How far east the load has to be carried for its crew to find a way.

@@ -116,7 +116,7 @@ pub fn World.step(edit self) {
 // A trail outlasts its load.
 fn World.keep_records(edit self) {
   for which, load in @yard.loads {
-    @hauls[load.id].review(load, @roster, @home.at(load.pose.center))
+    @hauls[load.id].review(load, @roster, @home.walk_from(load.pose.center), @yard.obstacles)
     mark = Mark { pose: load.pose, mood: @hauls[load.id].mood, made: @tick }
     @trails.get_or_insert(load.id, Trail { shape: load.shape }).follow(mark)
     @logbook.under_way[journey.number_of(load.id)].follow(
@@ -135,11 +135,7 @@ fn World.keep_records(edit self) {
 pub fn World.survey(edit self) {
   room_before = replace(edit @room, field.room_among(@yard.obstacles))
   @dig_out_ants(room_before)
-  home_before = replace(edit @home, field.walks_to([Goal { at: slab.nest }], @room))
-  for load in @yard.loads {
-    at = load.pose.center
-    @hauls[load.id].note_new_map(home_before.at(at), @home.at(at))
-  }
+  @home = field.walks_to([Goal { at: slab.nest }], @room)
 }
 
 // A free ant that has been built over comes out on open ground that it could have walked to. If

@@ -1,0 +1,66 @@
+// Whether a load is getting any nearer home, while the viewer changes the way there. Only a tick
+// changes this, so it never hears of a stroke that's undone before any time has passed.
+import ../rules/yard { Obstacle }
+import ./field
+
+// A crew makes progress when it betters its record by this many millimeters.
+const step_of_progress = 12
+
+// The walk home that a crew has to better, among these obstacles. `shifted` is the walk at its last
+// progress, plus each detour and less each short cut since, so only travel brings the load nearer
+// to that. But a crew that has strayed needn't make up for it if a short cut has given it its
+// `shortest` walk yet.
+data Record {
+  obstacles: Frozen<List<Obstacle>>,
+  shifted: F32 = field.no_way,
+  shortest: F32 = field.no_way,
+}
+
+fn Record.is_bettered_by(self, walk: F32) -> Bool {
+  walk < max(@shifted, @shortest) - step_of_progress
+}
+
+// There's a record for each layout since the last progress, and the newest is last.
+pub type Progress {
+  records: List<Record> = [],
+  last_walk: F32 = field.no_way,
+  has_new_layout: Bool = false,
+}
+
+pub fn Progress.new() -> Progress { Progress {} }
+
+// One tick has passed. `walk_home` is none if there's no way. Returns whether the crew has made
+// progress.
+pub fn Progress.follow(edit self, walk_home: F32?, obstacles: Frozen<List<Obstacle>>) -> Bool {
+  // Neither a change to the walls and pebbles nor travel with no way home is ever progress.
+  claim if old @records.last() is some(newest) and newest.obstacles != obstacles { not result }
+  claim if walk_home is none { not result }
+
+  if @records.is_empty() { @records.push(Record { obstacles }) }
+  if @newest().obstacles != obstacles { @has_new_layout = true }
+  walk = walk_home else return false
+
+  is_progress = not @has_new_layout and @newest().is_bettered_by(walk)
+  if is_progress {
+    @records = [Record { obstacles, shifted: walk, shortest: walk }]
+  }
+
+  if @has_new_layout { @records.push(@record_among(obstacles, walk)) }
+  (@last_walk, @has_new_layout) = (walk, false)
+  is_progress
+}
+
+fn Progress.newest(self) -> read Record { @records[@records.size - 1] }
+
+// A layout that comes back, as by Undo, has the record that it had, unless the load was carried
+// past that meanwhile. Otherwise a detour isn't held against the crew, and a short cut isn't
+// progress until the crew takes it.
+fn Progress.record_among(self, obstacles: Frozen<List<Obstacle>>, walk: F32) -> Record {
+  if @records.last_where(record => record.obstacles == obstacles) is some(known)
+      and not known.is_bettered_by(walk) {
+    return known
+  }
+
+  shifted = @newest().shifted + (walk - @last_walk)
+  Record { obstacles, shifted, shortest: min(@newest().shortest, walk) }
+}
