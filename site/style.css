@@ -82,7 +82,7 @@ dialog h2 { outline: none; }
 
 @media (pointer: coarse) {
   .tools { height: auto; padding: 0; }
-  .tools button { min-width: 44px; min-height: 44px; }
+  .tools button { flex: auto; min-width: 44px; min-height: 44px; }
 }
 
 /* The story and the hint get rows of their own. */
