@@ -1,5 +1,7 @@
 # Reviews
 
+Bugs 1 to 5 have since been fixed. The owner has decided that the five questions stand as built.
+
 ## 2027-01-08, at 0c58e2c
 
 Places are in millimeters, with the nest at (288, 95). Both bugs were seen on the page, in Chromium with a software GPU.
