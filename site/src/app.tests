@@ -111,7 +111,7 @@ test "walls, doors and pebbles appear where they're put, and can be rubbed out" 
   use_tool(tab, "Pebble", [(300, 50)])
   use_tool(tab, "Erase", [(75, 137)])
   look(tab)
-  expect is_brick(color_at(tab, 252, 60.5)) and is_brick(color_at(tab, 252, 131.5))
+  expect is_brick(color_at(tab, 252, 57.5)) and is_brick(color_at(tab, 252, 131.5))
   expect count_around(tab, 252, 85, 2, is_slate) > 45
 
   // A pebble is told by its sunlit side, which is up and to the left.
