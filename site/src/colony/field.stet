@@ -151,8 +151,8 @@ fn Field.shorten(edit self, k: Int, room: F32) -> Bool {
   true
 }
 
-// The walk's length, or none if there's no way. There's none at the very edge of an obstacle either,
-// where the length would be blended with `no_way`.
+// The walk's length, or none if there's no way. There's none at the very edge of an obstacle
+// either, where the length would be blended with `no_way`.
 pub fn Field.walk_from(self, place: Vec2) -> F32? {
   (k, _) = corner_before(place)
   corners = [k, k + 1, k + columns, k + columns + 1]
