@@ -1,6 +1,6 @@
 import shading { vec2 }
 import ./dice { Dice }
-import ./tools { Stroke }
+import ./helpers { use_tool }
 import ./world { World }
 
 // Sends one ant into a dead end, with the rest of the colony indoors. Returns whether it's well
@@ -20,11 +20,7 @@ fn gets_out(take world: World, start: Vec2, heading: Vec2, errand: Errand) -> Bo
 
 test "a scout that walks into a V of walls comes out again" {
   var world = World(:bare, each(0..20))
-  tools.apply(edit world, Stroke {
-    tool: :wall,
-    path: [vec2(110, 86), vec2(150, 95), vec2(110, 102)],
-  })
-
+  use_tool(edit world, :wall, [vec2(110, 86), vec2(150, 95), vec2(110, 102)])
   expect gets_out(world, vec2(128, 95), vec2(1, 0), :scouting)
 }
 
@@ -66,7 +62,7 @@ test "an ant that's built over doesn't come out in a crack that's too narrow for
   for k in 0..18 {
     before = world.ants.map(ant => ant.at)
     path = List.filled_by(3, _ => vec2(dice.between(100, 160), dice.between(60, 120)))
-    tools.apply(edit world, Stroke { tool: if k % 3 == 0 { :pebble } else { :wall }, path })
+    use_tool(edit world, if k % 3 == 0 { :pebble } else { :wall }, path)
     for id, ant in world.ants { expect ant.at == before[id] or world.room.at(ant.at) > 0.7 }
   }
 }

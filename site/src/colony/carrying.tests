@@ -3,14 +3,14 @@ import ../bakery/recipes { Recipe }
 import ../bakery/shape { Pose }
 import ../rules/roster { Grip }
 import ./field { Goal }
+import ./helpers { tap }
 import ./slab
-import ./tools { Stroke }
 
 // Where a crew of twenty, who all took hold with the same idea, have got to after three seconds.
 fn carried_by(way_home: Vec2, memory: Size) -> Vec2 {
   var world = World(:bare, 1)
   world.home = field.walks_to([Goal { at: vec2(160, 95) + way_home * 80 }], world.room)
-  tools.apply(edit world, Stroke { tool: :cracker, path: [vec2(160, 95)] })
+  tap(edit world, :cracker, 160, 95)
   for ant in 0..20 {
     expect world.roster.take_hold(ant, Grip { load: 0, place: ant }, way_home, memory)
   }

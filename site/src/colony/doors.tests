@@ -3,13 +3,9 @@ import shading { Vec2, direction, vec2 }
 import ../rules/clearance { Disc }
 import ../rules/yard { Obstacle }
 import ./dice { Dice }
-import ./strokes { lay_wall_across, tap }
-import ./tools { Refusal, Stroke, undo }
+import ./helpers { drag, lay_wall_across, tap, use_tool }
+import ./tools { Refusal, undo }
 import ./world { World }
-
-fn drag_door(edit world: World, from: Vec2, to: Vec2) {
-  tools.apply(edit world, Stroke { tool: :door, path: [from, to] })
-}
 
 // The clear spaces between the ends of the walls that run down the slab at `x`.
 fn openings_at(world: World, x: F32) -> List<(F32, F32)> {
@@ -35,13 +31,13 @@ test "a drag across a doorway widens it by the stretch that was dragged over" {
   var world = World(:piano, 4)
   second_wall = copy world.yard.obstacles[2..]
   for (from, to) in [(F32(70), F32(120)), (120, 70)] {
-    drag_door(edit world, vec2(160, from), vec2(160, to))
+    drag(edit world, :door, vec2(160, from), vec2(160, to))
     expect_openings(world, 160, [(70, 120)])
     expect second_wall.all(part => world.yard.obstacles.has(part))
     undo(edit world)
   }
 
-  drag_door(edit world, vec2(160, 90), vec2(160, 130))
+  drag(edit world, :door, vec2(160, 90), vec2(160, 130))
   expect_openings(world, 160, [(83, 130)])
 }
 
@@ -50,7 +46,7 @@ test "a tap or a drag in the middle of a slit widens it on both sides" {
   tap(edit world, :door, 195, 95)
   expect_openings(world, 195, [(84, 106)])
   undo(edit world)
-  drag_door(edit world, vec2(195, 80), vec2(195, 110))
+  drag(edit world, :door, vec2(195, 80), vec2(195, 110))
   expect_openings(world, 195, [(80, 110)])
 }
 
@@ -62,7 +58,7 @@ test "a tap or a drag can be a little beside the wall" {
   first = openings_at(world, 200)[0]
 
   tap(edit world, :door, 200, 95)
-  drag_door(edit world, vec2(204, 70), vec2(204, 120))
+  drag(edit world, :door, vec2(204, 70), vec2(204, 120))
   expect_openings(world, 200, [(29, 51), (70, 120)])
   expect openings_at(world, 200)[0] == first
 }
@@ -101,7 +97,7 @@ test "a door opens the stretch that was chosen, at any slant, and whatever gap i
     [from + beside, to + beside]
   }
 
-  tools.apply(edit world, Stroke { tool: :door, path }) catch :no_wall {}
+  use_tool(edit world, :door, path) catch :no_wall {}
 
   standing = world.yard.obstacles.flat_map(wall => wall.discs)
   for along in -80..=80 {
@@ -120,8 +116,8 @@ test "a door that's dragged along a wall stays there, whatever other wall is nea
     [vec2(163, 101), vec2(185, 101)],
     [vec2(165, 90), vec2(165, 90)],
   )
-  tools.apply(edit world, Stroke { tool: :wall, path: other })
-  drag_door(edit world, vec2(160, 70), vec2(160, 120))
+  use_tool(edit world, :wall, other)
+  drag(edit world, :door, vec2(160, 70), vec2(160, 120))
   expect_openings(world, 160, [(70, 120)])
 }
 
@@ -129,7 +125,7 @@ test "a drag that crosses a wall, or stops just short of it, opens a door as wid
   var world = World(:bare, 4)
   lay_wall_across(edit world, 200)
   (from, to) = each((F32(185), F32(215)), (200, 230), (204, 214))
-  drag_door(edit world, vec2(from, 95), vec2(to, 95))
+  drag(edit world, :door, vec2(from, 95), vec2(to, 95))
   expect_openings(world, 200, [(95 - (to - from) / 2, 95 + (to - from) / 2)])
 }
 
@@ -137,13 +133,13 @@ test "a finger that slips beside a wall, in any direction, still opens a door th
   var world = World(:bare, 4)
   lay_wall_across(edit world, 200)
   slip = direction(F32(each(0..32)) / 5) * 3
-  drag_door(edit world, vec2(208, 95) - slip, vec2(208, 95) + slip)
+  drag(edit world, :door, vec2(208, 95) - slip, vec2(208, 95) + slip)
   expect_openings(world, 200, [(92, 98)])
 }
 
 test "a door that's wholly in a doorway is refused, and takes nothing from its posts" {
   var world = World(:piano, 4)
   (from, to) = each((F32(85), F32(91)), (86, 104))
-  expect drag_door(edit world, vec2(160, from), vec2(160, to)) fails Refusal.no_wall
+  expect drag(edit world, :door, vec2(160, from), vec2(160, to)) fails Refusal.no_wall
   expect world.yard.obstacles == World(:piano, 4).yard.obstacles
 }

@@ -1,10 +1,10 @@
 import shading { direction, vec2 }
 import ../bakery/dough
+import ../bakery/outline
 import ../bakery/recipes { Recipe }
 import ../bakery/shape { Shape }
-import ../bakery/outline
 import ./dice { Dice }
-import ./tools { Stroke }
+import ./helpers { use_tool }
 
 test "a cracker that can't get out of a pen is broken up, and leaves through the slit in morsels" {
   set_time_limit(2m)
@@ -32,9 +32,9 @@ test "a C that's hooked around a walled-in nest isn't home" {
   set_time_limit(2m)
   var world = World.under_way(:bare, 0)
   ring = List.filled_by(65, k => slab.nest + direction(F32(k) * 0.1) * 20.5)
-  tools.apply(edit world, Stroke { tool: :wall, path: ring })
+  use_tool(edit world, :wall, ring)
   hook = List.filled_by(33, k => vec2(240, 95) + direction(1.55 + F32(k) * 0.1) * 31)
-  tools.apply(edit world, Stroke { tool: :cracker, path: hook })
+  use_tool(edit world, :cracker, hook)
 
   var has_hooked_on = false
   for _ in 0..40 * ticks_a_second {
@@ -70,12 +70,12 @@ test "a cracker that curls around the nest is home only if no fence is between t
   if fence == :of_pebbles {
     for at in ring { expect world.yard.build(slab.pebble_at(at, 2.5, 1.1, 0)) }
   } else {
-    tools.apply(edit world, Stroke { tool: :wall, path: ring })
+    use_tool(edit world, :wall, ring)
   }
 
   if fence == :with_a_slit {
     slit = Int(seed) % 60
-    tools.apply(edit world, Stroke { tool: :door, path: ring[slit..slit + 4] })
+    use_tool(edit world, :door, ring[slit..slit + 4])
   }
 
   expect not counts_as_home(world)
@@ -89,7 +89,7 @@ test "a cracker that's on the mound is home, however near the walls stand" (
   pose = Pose { center: slab.nest + direction(F32(turn)) * 14 }
   expect world.add_load(Frozen.of(recipe.bake(scale: 0.8)), pose) == 0
   ring = List.filled_by(65, k => slab.nest + direction(F32(k) * 0.1) * 19.5)
-  tools.apply(edit world, Stroke { tool: :wall, path: ring })
+  use_tool(edit world, :wall, ring)
   expect counts_as_home(world)
 }
 
@@ -131,7 +131,7 @@ test "however tightly a large cracker is hemmed in, it's gnawed into halves that
   var world = World(:bare, 1), dice = Dice(each(0..400))
   corners = dice.between(3, 9).to_int_clamped(0)
   stroke = List.filled_by(corners, _ => vec2(dice.between(70, 130), dice.between(70, 130)))
-  tools.apply(edit world, Stroke { tool: :cracker, path: stroke })
+  use_tool(edit world, :cracker, stroke)
   whole = copy world.yard.loads[0]
   hem_in(edit world, 40, edit dice)
 

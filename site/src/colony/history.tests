@@ -1,18 +1,18 @@
 // These make strokes and undo them. Places are in millimeters.
 import shading { Vec2, vec2 }
 import ../rules/yard { Load }
+import ./helpers { drag, draw_square, lay_wall_across, run, run_until_ended, tap, use_tool }
 import ./slab
-import ./strokes { draw_square, lay_wall_across, run, run_until_ended, tap }
-import ./tools { Refusal, Stroke, undo }
+import ./tools { Refusal, undo }
 import ./world { World }
 
 fn tools_to_undo(world: World) -> List<Tool> { world.history.changes.map(change => change.tool) }
 
 test "undoing a wall leaves whole the one that it crossed" {
   var world = World.under_way(:bare, 4)
-  tools.apply(edit world, Stroke { tool: :wall, path: [vec2(100, 40), vec2(100, 150)] })
+  drag(edit world, :wall, vec2(100, 40), vec2(100, 150))
   first = copy world.yard.obstacles
-  tools.apply(edit world, Stroke { tool: :wall, path: [vec2(60, 95), vec2(140, 95)] })
+  drag(edit world, :wall, vec2(60, 95), vec2(140, 95))
 
   undo(edit world)
   expect world.yard.obstacles == first and world.room.at(vec2(100, 95)) < 0
@@ -68,7 +68,7 @@ test "one stroke's erased pebble and wall come back together, but not its cracke
   draw_square(edit world, 175, 78)
   scenery = copy world.yard.obstacles
   pebble = scenery[4].discs[4].center.in_mm()
-  tools.apply(edit world, Stroke { tool: :erase, path: [pebble, vec2(175, 78), vec2(200, 78)] })
+  use_tool(edit world, :erase, [pebble, vec2(175, 78), vec2(200, 78)])
   expect not world.yard.obstacles.has(scenery[1]) and not world.yard.obstacles.has(scenery[4])
   expect tools_to_undo(world) == [:erase]
 
@@ -111,7 +111,7 @@ test "a door can't be undone on a cracker that's going through it, but can once 
   var world = World.under_way(:bare, 4)
   lay_wall_across(edit world, 200)
   whole = copy world.yard.obstacles
-  tools.apply(edit world, Stroke { tool: :door, path: [vec2(200, 65), vec2(200, 125)] })
+  drag(edit world, :door, vec2(200, 65), vec2(200, 125))
   draw_square(edit world, 175, 95)
   while world.yard.loads[0].pose.center.x < 200 { world.step() }
 
@@ -126,7 +126,7 @@ test "a door can't be undone on a cracker that's going through it, but can once 
 
 test "an erased pebble can't come back under a cracker, but can once that's erased" {
   var world = World(:bare, 4)
-  tools.apply(edit world, Stroke { tool: :pebble, path: [vec2(100, 95), vec2(104, 95)] })
+  drag(edit world, :pebble, vec2(100, 95), vec2(104, 95))
   tap(edit world, :erase, 100, 95)
   draw_square(edit world, 100, 95)
   expect undo(edit world) fails Refusal.cracker_in_the_way
@@ -170,7 +170,7 @@ test "whatever the viewer does, Undo takes back the newest stroke and nothing el
     before = copy world.yard.obstacles
     match deed {
       :use(tool, from, to) => {
-        tools.apply(edit world, Stroke { tool, path: [place_of(from), place_of(to)] }) catch _ {}
+        drag(edit world, tool, place_of(from), place_of(to)) catch _ {}
         after = world.yard.obstacles
         (added, taken) = (without(after.value, before), without(before.value, after))
         if added.size + taken.size > 0 { made.push(Difference { tool, added, taken }) }

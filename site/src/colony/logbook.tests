@@ -1,7 +1,7 @@
 import shading { vec2 }
 import ./haul { Mood }
+import ./helpers { draw_square, lay_wall_across, run, run_until_ended, tap }
 import ./journey { MemoryRange }
-import ./strokes { draw_square, lay_wall_across, run, run_until_ended, tap }
 import ./tools
 import ./world { World }
 
@@ -45,7 +45,7 @@ test "each half of a gnawed cracker begins its own journey, and a small one ends
   set_time_limit(3m)
   var world = World.under_way(:bare, 4)
   lay_wall_across(edit world, 255)
-  tools.apply(edit world, tools.Stroke { tool: :cracker, path: [vec2(230, 95)] })
+  tap(edit world, :cracker, 230, 95)
   run_until_ended(edit world, 1)
   expect journey_of(world, 1).ending?.outcome == :gnawed
   expect world.logbook.newest_first() == [3, 2, 1]

@@ -8,8 +8,9 @@ import ../rules/roster { Grip }
 import ../rules/yard { Load }
 import ./carrying
 import ./dice { Dice }
+import ./helpers { drag, lay_wall_across, tap, use_tool }
 import ./scenes { Scene }
-import ./tools { Stroke, Tool }
+import ./tools { Tool }
 import ./world { World }
 
 // Runs for some seconds. Moves and memories are checked at each tick, and the rest once a second.
@@ -96,7 +97,7 @@ test "the rules hold whatever the viewer draws, and then undoes" (scrawls: Scraw
   var world = World.under_way(:garden, scrawls.size)
   for scrawl in scrawls {
     path = ([scrawl.first] + scrawl.rest).map(place_of)
-    tools.apply(edit world, Stroke { tool: scrawl.tool, path }) catch _ {}
+    use_tool(edit world, scrawl.tool, path) catch _ {}
     expect_ants_on_open_ground(world)
     run_checked(edit world, 1)
   }
@@ -112,15 +113,12 @@ test "the rules hold whatever the viewer draws, and then undoes" (scrawls: Scraw
 test "the rules hold while an erased wall keeps coming back among crews and ants" {
   set_time_limit(3m)
   var world = World.under_way(:bare, each(1, 2)), refusals = 0
-  across = [vec2(200, -5), vec2(200, 195)]
-  tools.apply(edit world, Stroke { tool: :wall, path: across })
-  for y in [F32(50), 140] {
-    tools.apply(edit world, Stroke { tool: :cracker, path: [vec2(150, y)] })
-  }
+  lay_wall_across(edit world, 200)
+  for y in [F32(50), 140] { tap(edit world, :cracker, 150, y) }
 
   for _ in 0..30 {
     if not world.yard.obstacles.is_empty() {
-      tools.apply(edit world, Stroke { tool: :erase, path: across })
+      drag(edit world, :erase, vec2(200, -5), vec2(200, 195))
     }
 
     run_checked(edit world, 1)
@@ -135,10 +133,8 @@ test "the rules hold while an erased wall keeps coming back among crews and ants
 test "sixteen crackers jammed against a solid wall stay apart, and no cracker or ant gets through" {
   set_time_limit(3m)
   var world = World.under_way(:bare, 1)
-  tools.apply(edit world, Stroke { tool: :wall, path: [vec2(240, -5), vec2(240, 195)] })
-  for k in 0..16 {
-    tools.apply(edit world, Stroke { tool: :cracker, path: [vec2(F32(80 + k * 9), 95)] })
-  }
+  lay_wall_across(edit world, 240)
+  for k in 0..16 { tap(edit world, :cracker, F32(80 + k * 9), 95) }
 
   run_checked(edit world, 1)
   shut_out = world.ants.count(ant => ant.at.x < 240)
@@ -152,7 +148,7 @@ test "crackers that are tried again keep the rules, even where a wall now stands
   set_time_limit(3m)
   var world = World.under_way(:garden, 3)
   spots = [1, 2].filter_map(number => world.logbook.find(number)?.first().pose.center)
-  tools.apply(edit world, Stroke { tool: :wall, path: spots })
+  use_tool(edit world, :wall, spots)
   for number in [1, 2, 3, 4, 5, 1, 6] {
     tools.try_again(edit world, number)
     run_checked(edit world, 3)
@@ -167,11 +163,11 @@ test "jagged crackers that are gnawed up behind a slanting wall stay apart" {
   seed = each(20, 36)
   var world = World.under_way(:bare, seed), dice = Dice(seed)
   wall = [vec2(dice.between(200, 250), -5), vec2(dice.between(200, 250), 195)]
-  tools.apply(edit world, Stroke { tool: :wall, path: wall })
+  use_tool(edit world, :wall, wall)
   for _ in 0..10 {
     middle = vec2(dice.between(140, 190), dice.between(30, 160))
     path = List.filled_by(6, _ => middle + vec2(dice.between(-20, 20), dice.between(-20, 20)))
-    tools.apply(edit world, Stroke { tool: :cracker, path }) catch :no_room {}
+    use_tool(edit world, :cracker, path) catch :no_room {}
   }
 
   run_checked(edit world, 110)
@@ -188,17 +184,17 @@ test "a wall along any edge throws no ant off the slab" {
     [vec2(2, 10), vec2(2, 180)],
     [vec2(318, 10), vec2(318, 180)],
   )
-  tools.apply(edit world, Stroke { tool: :wall, path })
+  use_tool(edit world, :wall, path)
   run_checked(edit world, 14)
 }
 
 test "ants that a pebble lands on come out beside it, and on their own side of a wall" {
   var world = World.under_way(:bare, 1)
-  tools.apply(edit world, Stroke { tool: :wall, path: [vec2(100, -5), vec2(100, 195)] })
+  lay_wall_across(edit world, 100)
   before = world.ants.map(ant => ant.at)
   expect before.count(at => (at - vec2(84, 95)).length() < 20) >= 5
 
-  tools.apply(edit world, Stroke { tool: :pebble, path: [vec2(84, 95), vec2(84, 115)] })
+  drag(edit world, :pebble, vec2(84, 95), vec2(84, 115))
   expect_ants_on_open_ground(world)
   for id, ant in world.ants {
     expect (ant.at.x < 100) == (before[id].x < 100) and (ant.at - before[id]).length() < 30
@@ -208,9 +204,9 @@ test "ants that a pebble lands on come out beside it, and on their own side of a
 
 test "an ant whose whole pen is bricked up turns up in the nest" {
   var world = World.under_way(:bare, 1)
-  tools.apply(edit world, Stroke { tool: :wall, path: [vec2(6, -5), vec2(6, 195)] })
+  lay_wall_across(edit world, 6)
   world.ants[0].shift_to(vec2(2, 95))
-  tools.apply(edit world, Stroke { tool: :wall, path: [vec2(2, -5), vec2(2, 195)] })
+  lay_wall_across(edit world, 2)
   expect world.ants[0].at == vec2(288, 95) and world.ants[0].errand == :indoors
 }
 
@@ -219,7 +215,7 @@ test "a carrier that lets go while it's pressed into a wall comes out on the sid
   set_time_limit(3m)
   var world = World(:bare, 1)
   x = 100 + F32(each(0..40)) / 20
-  tools.apply(edit world, Stroke { tool: :wall, path: [vec2(x, -5), vec2(x, 195)] })
+  lay_wall_across(edit world, x)
   square = Recipe.square.bake()
   half_width = square.points.map(point => point.x).max() else 0
   expect world.add_load(Frozen.of(square), Pose { center: vec2(x - 2.81 - half_width, 95) }) == 0

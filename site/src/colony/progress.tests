@@ -6,9 +6,9 @@ import ../bakery/shape { Pose, Shape }
 import ../rules/roster { Grip }
 import ./dice { Dice }
 import ./haul { Mood }
-import ./strokes { lay_wall_across, run, tap }
+import ./helpers { drag, lay_wall_across, run, tap, use_tool }
 import ./ticks
-import ./tools { Stroke, Tool, undo }
+import ./tools { Tool, undo }
 import ./world { World }
 
 // This is the world that the page starts when The trap is the first scene to be chosen.
@@ -76,7 +76,7 @@ test "whatever is built, a crew finds a way only by getting farther than it has 
   expect mood_after(edit world, 100, 1) == :lost and mood_after(edit world, 40, 8 * 60) == :lost
   across = 200 + F32(x) / 8
   path = [vec2(across, 30 + F32(top) / 2), vec2(across, 30 + F32(bottom) / 2)]
-  tools.apply(edit world, Stroke { tool, path }) catch :no_wall {}
+  use_tool(edit world, tool, path) catch :no_wall {}
 
   expect mood_after(edit world, 100, 1) == :lost
   expect mood_after(edit world, 130, 1) == :discovering
@@ -96,7 +96,7 @@ test "a door is a discovery once a walled-in crew makes for it, and not when it'
 // The way home is round a wall at x = 200. The crew has been to x = 100, and has long been at `x`.
 fn stuck_at(x: F32) -> World {
   var world = world_with_a_crew()
-  tools.apply(edit world, Stroke { tool: :wall, path: [vec2(200, 30), vec2(200, 195)] })
+  drag(edit world, :wall, vec2(200, 30), vec2(200, 195))
   expect mood_after(edit world, 100, 1) == :lost and mood_after(edit world, x, 8 * 60) == :lost
   world
 }
@@ -106,7 +106,7 @@ fn scrawl(edit world: World, edit dice: Dice) {
   tool = Tool.all[dice.between(1, 5).to_int_clamped(1, 4)]
   x: F32 = if dice.chance(0.7) { 200 } else { dice.between(180, 240) }
   path = [vec2(x, dice.between(-30, 120)), vec2(x, dice.between(30, 210))]
-  tools.apply(edit world, Stroke { tool, path }) catch _ {}
+  use_tool(edit world, tool, path) catch _ {}
 }
 
 // How far east the load has to be carried for its crew to find a way.
@@ -135,7 +135,7 @@ test "nor does a crew gain by a short cut that's walled up again, or a detour th
   wanted = place_of_discovery(world)
   (first, second, x) = each((Tool.door, Tool.wall, F32(200)), (Tool.wall, Tool.erase, F32(150)))
   for tool in [first, second] {
-    tools.apply(edit world, Stroke { tool, path: [vec2(x, 40), vec2(x, 150)] })
+    drag(edit world, tool, vec2(x, 40), vec2(x, 150))
     for _ in 0..60 { carry_by(edit world, Vec2.zero()) }
   }
 
@@ -145,13 +145,13 @@ test "nor does a crew gain by a short cut that's walled up again, or a detour th
 test "a detour that's left standing isn't held against a crew, even if it doubles back" {
   var world = stuck_at(100)
   hook = [vec2(70, 60), vec2(130, 60), vec2(130, 130), vec2(70, 130)]
-  tools.apply(edit world, Stroke { tool: :wall, path: hook })
+  use_tool(edit world, :wall, hook)
   expect mood_after(edit world, 94, 1) == :lost and mood_after(edit world, 70, 1) == :discovering
 }
 
 test "a crew that has strayed finds a way soon after it makes for a short cut" {
   var world = stuck_at(50)
-  tools.apply(edit world, Stroke { tool: :erase, path: [vec2(200, 20), vec2(200, 190)] })
+  drag(edit world, :erase, vec2(200, 20), vec2(200, 190))
   expect mood_after(edit world, 58, 1) == :lost and mood_after(edit world, 66, 1) == :discovering
 }
 
@@ -167,6 +167,6 @@ test "a pebble in the hollow of a cracker, right on its center, is no discovery 
   curl = dough.bake(List.filled_by(41, k => vec2(100, 95) + direction(1 + F32(k) * 0.1) * 28))
   var world = world_with_a_crew(cracker: Shape(curl))
   expect mood_after(edit world, 100, 8 * 60) == :lost
-  tools.apply(edit world, Stroke { tool: :pebble, path: [vec2(100, 95), vec2(100, 99)] })
+  drag(edit world, :pebble, vec2(100, 95), vec2(100, 99))
   expect mood_after(edit world, 90, 1) == :lost
 }

@@ -1,5 +1,5 @@
 import shading { Vec2, vec2 }
-import ./strokes { draw_square, lay_wall_across, run, run_until_ended, tap }
+import ./helpers { draw_square, lay_wall_across, run, run_until_ended, tap }
 import ./world { World }
 
 fn watch(world: World, number: Int) -> Replay {

@@ -1,5 +1,4 @@
-import shading { vec2 }
-import ./tools { Stroke }
+import ./helpers { tap }
 import ./world { World }
 
 test "a snapshot has one load's own carriers, and keeps the obstacles that it was taken among" {
@@ -10,7 +9,7 @@ test "a snapshot has one load's own carriers, and keeps the obstacles that it wa
   expect taken.carriers.count(ant => ant.way_home is not none) == haul.leaders
   expect 0 < haul.leaders < haul.crew and taken.mood == haul.mood
 
-  tools.apply(edit world, Stroke { tool: :erase, path: [vec2(75, 137)] })
+  tap(edit world, :erase, 75, 137)
   world.step()
   expect world.yard.obstacles.size == standing - 1 and world.yard.loads[1].pose != load.pose
   expect taken.obstacles.size == standing and taken.pose == load.pose

@@ -1,56 +1,47 @@
 import shading { vec2 }
-
-const top_to_bottom = [vec2(150, -20), vec2(150, 210)]
-
-fn tap(tool: Tool, x: F32, y: F32) -> Stroke { Stroke { tool, path: [vec2(x, y)] } }
+import ./helpers { drag, lay_wall_across, tap, use_tool }
 
 test "a wall cuts off the way home, and a door opens it again" {
   var world = World(:bare, 1)
-  expect apply(edit world, tap(:door, 150, 50)) fails Refusal.no_wall
-  apply(edit world, Stroke { tool: :wall, path: top_to_bottom })
+  expect tap(edit world, :door, 150, 50) fails Refusal.no_wall
+  lay_wall_across(edit world, 150)
   expect world.home.bearing(vec2(100, 50)) is none
-  expect apply(edit world, tap(:door, 100, 50)) fails Refusal.no_wall
+  expect tap(edit world, :door, 100, 50) fails Refusal.no_wall
 
-  apply(edit world, tap(:door, 155, 50))
+  tap(edit world, :door, 155, 50)
   expect world.home.bearing(vec2(100, 50)) is some(way) and way.x > 0.95
   expect world.room.at(vec2(150, 60)) > 0 and world.room.at(vec2(150, 64)) < 0
 }
 
 test "a drawn cracker lands where it was drawn, and a wall stops on each side of it" {
   var world = World(:bare, 1)
-  apply(edit world, Stroke {
-    tool: :cracker,
-    path: [vec2(135, 80), vec2(165, 80), vec2(150, 110), vec2(135, 80)],
-  })
-
+  use_tool(edit world, :cracker, [vec2(135, 80), vec2(165, 80), vec2(150, 110), vec2(135, 80)])
   expect world.yard.loads[0].covers(vec2(150, 90)) and world.yard.loads[0].covers(vec2(165, 80))
 
-  apply(edit world, Stroke { tool: :wall, path: top_to_bottom })
+  lay_wall_across(edit world, 150)
   expect world.yard.obstacles.size == 2 and world.room.at(vec2(150, 90)) > 5
-  expect apply(edit world, tap(:pebble, 150, 90)) fails Refusal.no_room
+  expect tap(edit world, :pebble, 150, 90) fails Refusal.no_room
 }
 
 test "nothing can be built on the nest" {
   var world = World(:bare, 1)
-  expect apply(edit world, tap(each(Tool.wall, :pebble), 280, 95)) fails Refusal.no_room
+  expect tap(edit world, each(Tool.wall, :pebble), 280, 95) fails Refusal.no_room
 }
 
 test "the eraser takes whole pebbles and crackers, and only what it rubs of a wall" {
   var world = World(:bare, 1)
-  for stroke in [tap(:pebble, 50, 50), tap(:pebble, 50, 150), tap(:cracker, 100, 50)] {
-    apply(edit world, stroke)
-  }
-
-  apply(edit world, Stroke { tool: :wall, path: top_to_bottom })
-  apply(edit world, Stroke { tool: :erase, path: [vec2(0, 50), vec2(200, 50)] })
+  for y in [F32(50), 150] { tap(edit world, :pebble, 50, y) }
+  tap(edit world, :cracker, 100, 50)
+  lay_wall_across(edit world, 150)
+  drag(edit world, :erase, vec2(0, 50), vec2(200, 50))
   expect world.yard.loads.is_empty()
   expect world.yard.obstacles.map(obstacle => obstacle.material) == [:pebble, :wall, :wall]
 }
 
 test "a seventeenth cracker is refused" {
   var world = World(:bare, 1)
-  for k in 0..16 { apply(edit world, tap(:cracker, F32(30 + k * 14), 95)) }
-  expect apply(edit world, tap(:cracker, 30, 20)) fails Refusal.too_many_crackers
+  for k in 0..16 { tap(edit world, :cracker, F32(30 + k * 14), 95) }
+  expect tap(edit world, :cracker, 30, 20) fails Refusal.too_many_crackers
 }
 
 // Each disc on the slab, with what it's made of.
@@ -63,14 +54,14 @@ test "a door or the eraser takes the bricks within its reach, and leaves everyth
   brick: u8,
 ) {
   var world = World(:garden, seed)
-  apply(edit world, tap(:cracker, 170, 95))
-  apply(edit world, Stroke { tool: :wall, path: [vec2(140, 100), vec2(240, 70)] })
+  tap(edit world, :cracker, 170, 95)
+  drag(edit world, :wall, vec2(140, 100), vec2(240, 70))
   before = discs_in(world)
 
   // The garden's own wall comes first, and has no pebble near it.
   aim = before[Int(brick) % 100].1.center.in_mm()
   (tool, reach) = each((Tool.door, F32(11)), (Tool.erase, F32(6)))
-  apply(edit world, tap(tool, aim.x, aim.y))
+  tap(edit world, tool, aim.x, aim.y)
 
   kept = before.filter(((_, disc)) => (disc.center.in_mm() - aim).length() - 2.4 >= reach)
   after = discs_in(world)
@@ -83,7 +74,7 @@ test "rubbing out nothing makes no difference to a crew that's stuck" {
   var world = World.under_way(:trap, 0)
   var twin = copy world
   for tick in 0..60 * 60 {
-    if tick % 600 == 0 { apply(edit world, tap(:erase, 5, 5)) }
+    if tick % 600 == 0 { tap(edit world, :erase, 5, 5) }
     world.step()
     twin.step()
     for id, haul in twin.hauls {

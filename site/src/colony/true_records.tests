@@ -3,8 +3,8 @@ import shading { Vec2, vec2 }
 import ../bakery/shape { Pose }
 import ../rules/yard { Obstacle }
 import ./haul { Mood }
-import ./strokes
-import ./tools { Stroke, Tool }
+import ./helpers { drag, draw_square, lay_wall_across, tap }
+import ./tools { Tool }
 import ./world { World }
 
 // `carriers` has each one's place and the ticks of memory that it has left.
@@ -98,16 +98,13 @@ fn place_of(spot: (u8, u8)) -> Vec2 { vec2(F32(spot.0 *% 37) * 0.5, F32(spot.1 *
 test "whatever the viewer does, each moment of a replay is one that really was" (deeds: Deeds) {
   set_time_limit(3m)
   var world = World.under_way(:bare, deeds.size), diaries = Map<Int, Diary>()
-  strokes.draw_square(edit world, 60, 95)
+  draw_square(edit world, 60, 95)
   write_up(edit diaries, world, false)
   for deed in [Deed.let_pass(100)] + deeds {
     match deed {
-      :use(tool, from, to) => tools.apply(edit world, Stroke {
-        tool,
-        path: [place_of(from), place_of(to)],
-      }) catch _ {}
+      :use(tool, from, to) => drag(edit world, tool, place_of(from), place_of(to)) catch _ {}
       :erase_one(which) => if world.yard.loads.get(which % 3)?.pose.center is some(at) {
-        strokes.tap(edit world, :erase, at.x, at.y)
+        tap(edit world, :erase, at.x, at.y)
       }
       :undo => tools.undo(edit world) catch :cracker_in_the_way {}
       :set_memory(halves) => world.memory_seconds = F32(halves % 21) / 2
@@ -127,15 +124,12 @@ test "whatever the viewer does, each moment of a replay is one that really was" 
 test "a crew that's held up by a wall until it's rubbed out is recorded truly, in all five moods" {
   set_time_limit(3m)
   var world = World.under_way(:bare, 4), diaries = Map<Int, Diary>()
-  strokes.lay_wall_across(edit world, 100)
+  lay_wall_across(edit world, 100)
   world.memory_seconds = 1
-  strokes.draw_square(edit world, 60, 95)
+  draw_square(edit world, 60, 95)
   write_up(edit diaries, world, false)
   for tick in 0..40 * 60 {
-    if tick == 25 * 60 {
-      tools.apply(edit world, Stroke { tool: :erase, path: [vec2(100, 0), vec2(100, 190)] })
-    }
-
+    if tick == 25 * 60 { drag(edit world, :erase, vec2(100, 0), vec2(100, 190)) }
     world.step()
     write_up(edit diaries, world, true)
   }

@@ -1,6 +1,6 @@
 // These work the list of journeys. Places are in millimeters on the slab.
 import test_tabs { BrowserTab, becomes_true, css, open_tab, role, wait }
-import ../colony/strokes
+import ../colony/helpers
 import ../colony/world { World }
 import ../looking { draw_square, open_page, open_paused_on_bare_slab, use_tool }
 
@@ -143,9 +143,9 @@ test "the list has the 30 that ended last, and a scene starts it again" {
 test "a row says that its cracker was gnawed in two or eaten, and whose half it is" {
   set_time_limit(5m)
   var world = World.under_way(:bare, 4)
-  strokes.lay_wall_across(edit world, 255)
-  strokes.tap(edit world, :cracker, 230, 95)
-  for number in 1..=2 { strokes.run_until_ended(edit world, number) }
+  helpers.lay_wall_across(edit world, 255)
+  helpers.tap(edit world, :cracker, 230, 95)
+  for number in 1..=2 { helpers.run_until_ended(edit world, number) }
   rows = [1, 2].filter_map(number => row_of(try world.logbook.find(number)))
   expect rows.map(row => row.standing) == ["gnawed in two", "eaten"]
   expect rows[0].origin is none and rows[1].origin == "half of 1"

@@ -1,0 +1,43 @@
+// What any test of the colony may need: making a stroke, and letting time pass. A stroke that's
+// refused fails, as the real one does. Places are in millimeters.
+import shading { Vec2, vec2 }
+import ./tools { Stroke, Tool }
+import ./world { World }
+
+// ## Strokes
+
+pub fn use_tool(edit world: World, tool: Tool, path: [Vec2]) {
+  tools.apply(edit world, Stroke { tool, path })
+}
+
+pub fn tap(edit world: World, tool: Tool, x: F32, y: F32) {
+  use_tool(edit world, tool, [vec2(x, y)])
+}
+
+pub fn drag(edit world: World, tool: Tool, from: Vec2, to: Vec2) {
+  use_tool(edit world, tool, [from, to])
+}
+
+// The stroke is 20 mm on a side, and its dough makes a cracker of 25.
+pub fn draw_square(edit world: World, x: F32, y: F32) {
+  corners = [vec2(-10, -10), vec2(10, -10), vec2(10, 10), vec2(-10, 10), vec2(-10, -10)]
+  use_tool(edit world, :cracker, corners.map(at => at + vec2(x, y)))
+}
+
+// It runs from the top edge of the slab to the bottom one.
+pub fn lay_wall_across(edit world: World, x: F32) {
+  drag(edit world, :wall, vec2(x, -5), vec2(x, 195))
+}
+
+// ## Time
+
+pub fn run(edit world: World, seconds: Int) {
+  for _ in 0..seconds * 60 { world.step() }
+}
+
+// Gives up after three minutes.
+pub fn run_until_ended(edit world: World, number: Int) {
+  for _ in 0..180 * 60 {
+    if world.logbook.under_way.has(number) { world.step() }
+  }
+}
