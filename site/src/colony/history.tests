@@ -1,7 +1,8 @@
 // These make strokes and undo them. Places are in millimeters.
-import shading { Vec2, vec2 }
+import shading { vec2 }
 import ../rules/yard { Load }
 import ./helpers { drag, draw_square, lay_wall_across, run, run_until_ended, tap, use_tool }
+import ./random_viewer { Drag, Ground }
 import ./slab
 import ./tools { Refusal, undo }
 import ./world { World }
@@ -155,13 +156,11 @@ fn is_in_the_way(load: Load, obstacle: Obstacle) -> Bool {
   })
 }
 
-type Deed = use(tool: Tool, from: (u8, u8), to: (u8, u8)) | press_undo | let_pass(u8)
+type Deed = use(Drag) | press_undo | let_pass(u8)
 type Deeds = List<Deed> where it.size <= 30
 
-// These are around the garden's wall, so that strokes often meet it and each other.
-fn place_of(spot: (u8, u8)) -> Vec2 {
-  vec2(160 + F32(spot.0 *% 37) / 4, 55 + F32(spot.1 *% 91) / 3)
-}
+// It's small, so that strokes often meet the garden's wall and each other.
+const around_the_wall = Ground { top_left: vec2(160, 55), spacing: vec2(1.0 / 4, 1.0 / 3) }
 
 test "whatever the viewer does, Undo takes back the newest stroke and nothing else" (deeds: Deeds) {
   set_time_limit(3m)
@@ -169,11 +168,11 @@ test "whatever the viewer does, Undo takes back the newest stroke and nothing el
   for deed in deeds + List.filled(deeds.size / 2, Deed.press_undo) {
     before = copy world.yard.obstacles
     match deed {
-      :use(tool, from, to) => {
-        drag(edit world, tool, place_of(from), place_of(to)) catch _ {}
+      :use(stroke) => {
+        stroke.make(edit world, around_the_wall)
         after = world.yard.obstacles
         (added, taken) = (without(after.value, before), without(before.value, after))
-        if added.size + taken.size > 0 { made.push(Difference { tool, added, taken }) }
+        if added.size + taken.size > 0 { made.push(Difference { tool: stroke.tool, added, taken }) }
         if made.size > 20 { _ = made.remove(0) }
       }
       :let_pass(ticks) => for _ in 0..ticks % 30 { world.step() }

@@ -1,6 +1,6 @@
 // These run the whole world, and watch it for anything that breaks a rule. They measure for
 // themselves, and don't ask the yard or the roster whether all is well.
-import shading { Vec2, vec2 }
+import shading { vec2 }
 import ../bakery/outline
 import ../bakery/recipes { Recipe }
 import ../bakery/shape { Pose }
@@ -9,8 +9,9 @@ import ../rules/yard { Load }
 import ./carrying
 import ./dice { Dice }
 import ./helpers { drag, lay_wall_across, tap, use_tool }
+import ./random_viewer { Ground, Scrawl }
 import ./scenes { Scene }
-import ./tools { Tool }
+import ./tools
 import ./world { World }
 
 // Runs for some seconds. Moves and memories are checked at each tick, and the rest once a second.
@@ -86,18 +87,16 @@ test "every scene keeps the rules for three minutes, and gets crackers home" {
   expect world.delivered >= 2
 }
 
-data Scrawl { tool: Tool, first: (u8, u8), rest: List<(u8, u8)> }
 type Scrawls = List<Scrawl> where it.size <= 10
 
-// These places run a little way off the slab on every side.
-fn place_of(spot: (u8, u8)) -> Vec2 { vec2(F32(spot.0 *% 37) * 1.4, F32(spot.1 *% 91) * 0.9) - 20 }
+// It runs a little way off the slab on every side.
+const everywhere = Ground { top_left: vec2(-20, -20), spacing: vec2(1.4, 0.9) }
 
 test "the rules hold whatever the viewer draws, and then undoes" (scrawls: Scrawls) {
   set_time_limit(3m)
   var world = World.under_way(:garden, scrawls.size)
   for scrawl in scrawls {
-    path = ([scrawl.first] + scrawl.rest).map(place_of)
-    use_tool(edit world, scrawl.tool, path) catch _ {}
+    scrawl.make(edit world, everywhere)
     expect_ants_on_open_ground(world)
     run_checked(edit world, 1)
   }

@@ -4,7 +4,8 @@ import ../bakery/shape { Pose }
 import ../rules/yard { Obstacle }
 import ./haul { Mood }
 import ./helpers { drag, draw_square, lay_wall_across, tap }
-import ./tools { Tool }
+import ./random_viewer { Drag, Ground }
+import ./tools
 import ./world { World }
 
 // `carriers` has each one's place and the ticks of memory that it has left.
@@ -83,17 +84,11 @@ fn expect_true_record(world: World, number: Int, diary: Diary) {
   }
 }
 
-type Deed =
-  | use(tool: Tool, from: (u8, u8), to: (u8, u8))
-  | erase_one(u8)
-  | undo
-  | set_memory(u8)
-  | let_pass(u8)
-
+type Deed = use(Drag) | erase_one(u8) | undo | set_memory(u8) | let_pass(u8)
 type Deeds = List<Deed> where it.size <= 12
 
-// These are in the west, so that no cracker has time to get home.
-fn place_of(spot: (u8, u8)) -> Vec2 { vec2(F32(spot.0 *% 37) * 0.5, F32(spot.1 *% 91) * 0.75) }
+// No cracker has time to get home from here.
+const the_west = Ground { top_left: vec2(0, 0), spacing: vec2(0.5, 0.75) }
 
 test "whatever the viewer does, each moment of a replay is one that really was" (deeds: Deeds) {
   set_time_limit(3m)
@@ -102,7 +97,7 @@ test "whatever the viewer does, each moment of a replay is one that really was" 
   write_up(edit diaries, world, false)
   for deed in [Deed.let_pass(100)] + deeds {
     match deed {
-      :use(tool, from, to) => drag(edit world, tool, place_of(from), place_of(to)) catch _ {}
+      :use(stroke) => stroke.make(edit world, the_west)
       :erase_one(which) => if world.yard.loads.get(which % 3)?.pose.center is some(at) {
         tap(edit world, :erase, at.x, at.y)
       }
