@@ -1,9 +1,8 @@
 import shading { vec2 }
 import ../bakery/recipes { Recipe }
 import ../bakery/shape { Pose }
-import ../rules/roster { Grip }
 import ./field { Goal }
-import ./helpers { tap }
+import ./helpers { seat_twenty, tap }
 import ./slab
 
 // Where a crew of twenty, who all took hold with the same idea, have got to after three seconds.
@@ -11,10 +10,7 @@ fn carried_by(way_home: Vec2, memory: Size) -> Vec2 {
   var world = World(:bare, 1)
   world.home = field.walks_to([Goal { at: vec2(160, 95) + way_home * 80 }], world.room)
   tap(edit world, :cracker, 160, 95)
-  for ant in 0..20 {
-    expect world.roster.take_hold(ant, Grip { load: 0, place: ant }, way_home, memory)
-  }
-
+  seat_twenty(edit world.roster, way_home: way_home, leaders: 20, memory: memory)
   for _ in 0..180 {
     world.tick += 1
     step(edit world)
@@ -40,11 +36,8 @@ fn motions_by_feel(seed: Int, pose: Pose, ticks: Size) -> List<Motion> {
   var world = World(:bare, seed), motions = List<Motion>()
   for edit ant in world.ants { ant.begin(:indoors, 60) }
   expect world.add_load(Frozen.of(Recipe.round.bake()), pose) == 0
-  way_home = (slab.nest - pose.center).normalize_or_zero()
-  for id in 0..20 {
-    expect world.roster.take_hold(id, Grip { load: 0, place: id }, way_home, 0)
-    world.ants[id].begin(:answering, 60)
-  }
+  seat_twenty(edit world.roster, way_home: (slab.nest - pose.center).normalize_or_zero())
+  for id in world.crew_of(0) { world.ants[id].begin(:answering, 60) }
 
   for _ in 0..ticks {
     world.step()

@@ -1,7 +1,7 @@
 import shading { vec2 }
 import ../bakery/recipes { Recipe }
 import ../bakery/shape { Pose }
-import ../rules/roster { Grip }
+import ./helpers { seat_twenty }
 
 const east = vec2(1, 0)
 
@@ -13,10 +13,7 @@ test "a crew waits, is led, gets lost, argues, and then makes a discovery" {
   haul.review(load, crew, 200, solids.obstacles)
   expect haul.mood == :waiting and not haul.is_found
 
-  for ant in 0..20 {
-    _ = crew.take_hold(ant, Grip { load: 0, place: ant }, east, ant % 2)
-  }
-
+  seat_twenty(edit crew, leaders: 10, memory: 1)
   haul.review(load, crew, 200, solids.obstacles)
   expect (haul.mood, haul.crew, haul.leaders) == (:led, 20, 10)
 
@@ -37,10 +34,7 @@ test "a crew waits, is led, gets lost, argues, and then makes a discovery" {
 test "progress is a discovery only after seven seconds without any, and then for two seconds" {
   var solids = yard.Yard(), crew = Roster(20)
   _ = solids.drop(Frozen.of(Recipe.square.bake()), Pose { center: vec2(50, 50) })
-  for ant in 0..20 {
-    _ = crew.take_hold(ant, Grip { load: 0, place: ant }, east, 0)
-  }
-
+  seat_twenty(edit crew)
   load = solids.loads[0]
   var haul = Haul(load), green_ticks = 0
 

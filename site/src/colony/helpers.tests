@@ -1,6 +1,7 @@
-// What any test of the colony may need: making a stroke, and letting time pass. A stroke that's
-// refused fails, as the real one does. Places are in millimeters.
+// What any test of the colony may need: making a stroke, seating a crew, and letting time pass. A
+// stroke that's refused fails, as the real one does. Places are in millimeters.
 import shading { Vec2, vec2 }
+import ../rules/roster { Grip, Roster, Ticks }
 import ./tools { Stroke, Tool }
 import ./world { World }
 
@@ -27,6 +28,22 @@ pub fn draw_square(edit world: World, x: F32, y: F32) {
 // It runs from the top edge of the slab to the bottom one.
 pub fn lay_wall_across(edit world: World, x: F32) {
   drag(edit world, :wall, vec2(x, -5), vec2(x, 195))
+}
+
+// ## Crews
+
+// The first twenty ants take the first twenty grips of load 0, without walking to them. The first
+// `leaders` of them remember `way_home` for `memory` ticks, and the rest have forgotten it.
+pub fn seat_twenty(
+  edit roster: Roster,
+  way_home: Vec2 = vec2(1, 0),
+  leaders: Size = 0,
+  memory: Ticks = 0,
+) {
+  for ant in 0..20 {
+    left = if ant < leaders { memory } else { 0 }
+    expect roster.take_hold(ant, Grip { load: 0, place: ant }, way_home, left)
+  }
 }
 
 // ## Time

@@ -3,10 +3,9 @@ import shading { Vec2, direction, vec2 }
 import ../bakery/dough
 import ../bakery/recipes { Recipe }
 import ../bakery/shape { Pose, Shape }
-import ../rules/roster { Grip }
 import ./dice { Dice }
 import ./haul { Mood }
-import ./helpers { drag, lay_wall_across, run, tap, use_tool }
+import ./helpers { drag, lay_wall_across, run, seat_twenty, tap, use_tool }
 import ./ticks
 import ./tools { Tool, undo }
 import ./world { World }
@@ -36,10 +35,7 @@ test "a door or an erasing that's undone at once changes no journey" {
 fn world_with_a_crew(cracker: Shape = Recipe.round.bake()) -> World {
   var world = World(:bare, 1)
   expect world.add_load(Frozen.of(cracker), Pose { center: vec2(100, 95) }) == 0
-  for id in 0..20 {
-    expect world.roster.take_hold(id, Grip { load: 0, place: id }, vec2(1, 0), 0)
-  }
-
+  seat_twenty(edit world.roster)
   world
 }
 
