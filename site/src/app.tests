@@ -4,17 +4,22 @@ import test_tabs { BrowserTab, becomes_true, css, open_tab, role, wait }
 import ./bakery/outline
 import ./colony/haul { Mood }
 import ./colony/world { World }
-import ./looking {
-  begin_stroke, color_at, color_under, count_around, is_ant, is_black, is_blue_chalk, is_brick,
-  is_cracker, is_glowing, is_green_chalk, is_moss, is_pebble, is_pink_chalk, is_slate, is_soil,
-  is_yellow_chalk, look, open_page, open_paused_on_bare_slab, pixel_of, point_at, use_tool,
+import ./testing/driving {
+  begin_stroke, draw_square, open_page, open_paused_on_bare_slab, point_at, square_around, use_tool,
 }
+import ./testing/looking {
+  color_at, color_under, count_around, has_pebble, is_ant, is_bare, is_black, is_blue_chalk,
+  is_brick, is_cracker, is_glowing, is_green_chalk, is_moss, is_pebble, is_pink_chalk, is_slate,
+  is_soil, is_yellow_chalk, look,
+}
+import ./testing/pixels { pixel_of }
+import ./testing/twins { twin_of_chosen, twin_of_first_world }
 
 with test_tabs
 
-// The page's world is made from a fixed seed, so a twin of it says where everything should be.
+// The world has had one tick by the time that the first picture is drawn.
 fn twin_of_first_screen() -> World {
-  var twin = World.under_way(:garden, 3)
+  var twin = twin_of_first_world()
   twin.step()
   twin
 }
@@ -112,10 +117,7 @@ test "walls, doors and pebbles appear where they're put, and can be rubbed out" 
   use_tool(tab, "Erase", [(75, 137)])
   look(tab)
   expect is_brick(color_at(tab, 252, 57.5)) and is_brick(color_at(tab, 252, 131.5))
-  expect count_around(tab, 252, 85, 2, is_slate) > 45
-
-  // A pebble is told by its sunlit side, which is up and to the left.
-  expect count_around(tab, 298.5, 48, 2, is_pebble) > 45
+  expect is_bare(tab, 252, 85) and has_pebble(tab, 300, 50)
   expect count_around(tab, 75, 137, 4, is_slate) > 45
 
   use_tool(tab, "Pebble", [(288, 95)])
@@ -132,7 +134,7 @@ test "the tally is the world's, and stands still while the world is paused" {
   tab = open_page()
   tab.click("Pause")
   wait(3s)
-  tally = World.under_way(:garden, 3).tally()
+  tally = twin_of_first_world().tally()
   shown = tab.texts(css(".tally li"))
   expect shown == ["{tally.carrying} carrying", "{tally.leading} leading", "0 brought home"]
   expect tab.texts(css(".legend li"))
@@ -188,7 +190,7 @@ test "a pinch zooms in, and drops no cracker" {
 
 // A finger draws a square that takes 11 ants to lift, and `meanwhile` is called at each corner.
 fn draw_square_by_finger(tab: BrowserTab, meanwhile: fn(Int)) {
-  for corner, (x, y) in [(220.0, 85.0), (240, 85), (240, 105), (220, 105), (220, 85)] {
+  for corner, (x, y) in square_around(230, 95) {
     (column, row) = pixel_of(tab, x, y)
     if corner == 0 {
       tab.finger_down(css("canvas"), column, row)
@@ -244,7 +246,7 @@ test "a cracker's tag says how many more ants it needs, and then how its crew is
   wait(50ms)
 
   // With its dough it's 25 mm square, less its corners, and an ant lifts 60 square millimeters.
-  use_tool(tab, "Cracker", [(220, 85), (240, 85), (240, 105), (220, 105), (220, 85)])
+  draw_square(tab, 230, 95)
   expect tab.texts(css(".tag")) == ["needs 11 more ants"]
   tag = tab.bounding_box(css(".tag"))
   expect (tag.x + tag.width / 2).is_near(pixel_of(tab, 230, 95).0, 3)
@@ -294,7 +296,7 @@ test "with no memory the chalk is blue and pink, and it's all still there after 
   wait(2200ms)
   look(tab)
 
-  twin = World.under_way(:zigzag, 4, memory_seconds: 0)
+  twin = twin_of_chosen(:zigzag, memory_seconds: 0)
   (lost, arguing) = (chalk_of(twin, :lost), chalk_of(twin, :arguing))
   expect lost.count(at => is_blue_chalk(color_under(tab, at))) > lost.size / 2
   expect arguing.count(at => is_pink_chalk(color_under(tab, at))) > arguing.size / 2
@@ -303,7 +305,7 @@ test "with no memory the chalk is blue and pink, and it's all still there after 
 
 // A twin of the trap, twelve seconds after the page has started it for the `starts`th time.
 fn twin_of_trap(starts: Int) -> World {
-  var twin = World.under_way(:trap, 3 + starts)
+  var twin = twin_of_chosen(:trap, choices: starts)
   for _ in 0..12 * 60 { twin.step() }
   twin
 }

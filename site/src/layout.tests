@@ -1,18 +1,16 @@
 // These measure the page in windows of many sizes, in pixels. A touch screen makes the controls
 // larger.
-import shading { Vec2, vec2 }
+import shading { vec2 }
 import test_tabs { BoundingBox, BrowserTab, TestColor, css, open_blank_tab, wait }
-import ./colony/world { World }
-import ./looking { is_cracker, is_inside, is_slate, look, open_page }
 import ./page/viewport { Viewport }
+import ./testing/driving { open_page }
+import ./testing/looking { color_under, is_cracker, is_slate, look }
+import ./testing/pixels { Framing, is_inside, whole_window }
+import ./testing/twins { twin_of_first_world }
 
 with test_tabs
 
 const tool_names: List<Text> = ["Cracker", "Wall", "Door", "Pebble", "Erase"]
-
-fn whole_window(width: Int, height: Int) -> BoundingBox {
-  BoundingBox { x: 0, y: 0, width: F64(width), height: F64(height) }
-}
 
 test "with touch, Undo and all five tools are in view on an upright phone" {
   set_time_limit(5m)
@@ -94,30 +92,22 @@ test "on a small or sideways phone, there's a picture with the list or a replay 
 // A twin of the page's world and view says where the replay has its cracker, carriers and chalk.
 fn expect_journey_5(tab: BrowserTab) {
   look(tab)
-  replay = World.under_way(:garden, 3).replay_of(5) else panic("the garden has five crackers")
+  replay = twin_of_first_world().replay_of(5) else panic("the garden has five crackers")
   (picture, page) = (tab.bounding_box(css("canvas")), tab.bounding_box(css("main")))
   var sight = Viewport()
   sight.resize(vec2(F32(picture.width), F32(picture.height)), is_upright: page.height > page.width)
   (top_left, bottom_right) = replay.corners()
   sight.take_in(top_left, bottom_right)
+  center = sight.place_under(sight.window / 2).to_f64()
+  framing = Framing { zoom: F64(sight.zoom), center: (center.x, center.y) }
 
   seen = replay.snapshot()
   inside = seen.shape.handles.map(handle => seen.pose.place(handle.at - handle.outward * 2))
-  expect count_colors(tab, sight, inside, is_cracker) > inside.size / 2
-  carriers = seen.carriers.map(ant => ant.at)
-  expect count_colors(tab, sight, carriers, color => color.r > color.b) > carriers.size / 2
+  expect inside.count(at => is_cracker(color_under(tab, at, framing: framing))) > inside.size / 2
+  carriers = seen.carriers.map(ant => color_under(tab, ant.at, framing: framing))
+  expect carriers.count(color => color.r > color.b) > carriers.size / 2
   chalk = replay.chalk().marks[..20].map(mark => mark.pose.place(seen.shape.points[0]))
-  expect count_colors(tab, sight, chalk, color => not is_slate(color)) > chalk.size / 2
-}
-
-fn count_colors(
-  tab: BrowserTab,
-  sight: Viewport,
-  places: [Vec2],
-  is_wanted: fn(TestColor) -> Bool,
-) -> Int {
-  pixels = places.map(place => sight.pixel_of(place).to_f64())
-  pixels.count(pixel => is_wanted(tab.color_at(css("canvas"), pixel.x, pixel.y)))
+  expect chalk.count(at => not is_slate(color_under(tab, at, framing: framing))) > chalk.size / 2
 }
 
 // Most are just past a size at which style.css changes the layout, where it has least room.

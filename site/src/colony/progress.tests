@@ -3,6 +3,7 @@ import shading { Vec2, direction, vec2 }
 import ../bakery/dough
 import ../bakery/recipes { Recipe }
 import ../bakery/shape { Pose, Shape }
+import ../testing/twins { twin_of_chosen }
 import ./dice { Dice }
 import ./haul { Mood }
 import ./helpers { drag, lay_wall_across, run, seat_twenty, tap, use_tool }
@@ -10,10 +11,9 @@ import ./ticks
 import ./tools { Tool, undo }
 import ./world { World }
 
-// This is the world that the page starts when The trap is the first scene to be chosen.
 test "a door or an erasing that's undone at once changes no journey" {
   set_time_limit(3m)
-  var world = World.under_way(:trap, 4)
+  var world = twin_of_chosen(:trap)
   run(edit world, 40)
   var twin = copy world
   (tool, times) = each((Tool.door, 1), (Tool.door, 3), (Tool.erase, 1))

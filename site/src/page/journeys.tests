@@ -1,14 +1,12 @@
 // These work the list of journeys. Places are in millimeters on the slab.
-import test_tabs { BrowserTab, becomes_true, css, open_tab, role, wait }
+import test_tabs { BrowserTab, becomes_true, css, open_tab, wait }
 import ../colony/helpers
-import ../colony/world { World }
-import ../looking { draw_square, open_page, open_paused_on_bare_slab, use_tool }
+import ../testing/driving { draw_square, open_paused_on_bare_slab, standings, use_tool }
+import ../testing/twins { twin_of_chosen, twin_of_first_world }
 
 with test_tabs
 
 fn numbers(tab: BrowserTab) -> List<Text> { tab.texts(css(".journeys .name b")) }
-
-fn standings(tab: BrowserTab) -> List<Text> { tab.texts(css(".journeys .standing div")) }
 
 // The time, the distance and the memory of each row in turn.
 fn figures(tab: BrowserTab) -> List<Text> { tab.texts(css(".journeys tbody .figure")) }
@@ -25,8 +23,7 @@ test "the button or J shows and hides the list, whose rows are the world's, newe
   expect numbers(tab) == ["5", "4", "3", "2", "1"]
   expect tab.attribute("Journeys", "aria-expanded") == "true"
 
-  // The page's world is made from a fixed seed, so a twin of it has the same journeys.
-  twin = World.under_way(:garden, 3)
+  twin = twin_of_first_world()
   trip = twin.logbook.find(5) else panic("the garden opens with five crackers")
   expect figures(tab)[..3] == ["10.0 s", "{(trip.traveled / 10).to_fixed(1)} cm", "3.0 s"]
   named = [
@@ -142,7 +139,7 @@ test "the list has the 30 that ended last, and a scene starts it again" {
 
 test "a row says that its cracker was gnawed in two or eaten, and whose half it is" {
   set_time_limit(5m)
-  var world = World.under_way(:bare, 4)
+  var world = twin_of_chosen(:bare)
   helpers.lay_wall_across(edit world, 255)
   helpers.tap(edit world, :cracker, 230, 95)
   for number in 1..=2 { helpers.run_until_ended(edit world, number) }

@@ -7,7 +7,7 @@ import ../colony/ticks { tick_seconds }
 import ../colony/tools { Refusal, Stroke, Tool }
 import ../colony/world { World }
 
-const first_seed = 3
+pub const first_seed = 3
 
 // Each start has a seed of its own, so the pebbles fall differently.
 pub var seed = first_seed

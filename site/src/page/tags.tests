@@ -1,8 +1,7 @@
 // These measure the tags in a browser. Places are in millimeters on the slab.
 import test_tabs { BrowserTab, css, wait }
-import ../looking {
-  draw_square, draw_square_on_phone, is_inside, open_paused_on_bare_slab, open_phone_on_bare_slab,
-}
+import ../testing/driving { draw_square, open_paused_on_bare_slab, open_phone_on_bare_slab }
+import ../testing/pixels { is_inside, on_upright_phone }
 
 with test_tabs
 
@@ -19,12 +18,12 @@ fn expect_readable_tags(tab: BrowserTab, count: Int) {
 test "on a phone, a tag at the top of the slab or the side of the view can be read" {
   set_time_limit(5m)
   tab = open_phone_on_bare_slab()
-  draw_square_on_phone(tab, 160, 10)
+  draw_square(tab, 160, 10, framing: on_upright_phone)
   expect tab.texts(css(".tag")) == ["needs 11 more ants"]
   expect_readable_tags(tab, 1)
 
   for (x, y) in [(128.0, 10.0), (160, 45), (101, 95), (219, 175)] {
-    draw_square_on_phone(tab, x, y)
+    draw_square(tab, x, y, framing: on_upright_phone)
   }
 
   expect_readable_tags(tab, 5)

@@ -1,26 +1,13 @@
 // These press Undo, and look at the picture. Places are in millimeters on the slab.
-import test_tabs { BoundingBox, BrowserTab, TestColor, becomes_true, css, role, wait }
-import ../looking {
-  color_at, count_around, draw_square, is_brick, is_inside, is_pebble, is_slate, look, open_page,
-  open_paused_on_bare_slab, use_tool,
-}
+import test_tabs { BrowserTab, TestColor, becomes_true, css, role, wait }
+import ../testing/driving { draw_square, open_page, open_paused_on_bare_slab, standings, use_tool }
+import ../testing/looking { color_at, has_pebble, has_wall, is_bare, is_brick, is_pebble, look }
+import ../testing/pixels { is_inside, whole_window }
 
 with test_tabs
 
 fn expect_next(tab: BrowserTab, name: Str) {
   expect tab.is_enabled(name) and tab.attribute(name, "data-tip") == name
-}
-
-fn standings(tab: BrowserTab) -> List<Text> { tab.texts(css(".journeys .standing div")) }
-
-// An ant or a joint may be at any one place, so these go by many.
-fn has_wall(tab: BrowserTab, x: F64, y: F64) -> Bool { count_around(tab, x, y, 1.5, is_brick) > 45 }
-
-fn is_bare(tab: BrowserTab, x: F64, y: F64) -> Bool { count_around(tab, x, y, 2, is_slate) > 45 }
-
-// A pebble is told by its sunlit side, which is up and to the left.
-fn has_pebble(tab: BrowserTab, x: F64, y: F64) -> Bool {
-  count_around(tab, x - 1.5, y - 2, 2, is_pebble) > 45
 }
 
 test "each press takes back one of two walls that cross" {
@@ -196,7 +183,7 @@ test "on a phone, Undo is in view beside the tools, and its refusal covers none 
     undo = tab.bounding_box("Undo erasing")
     for name in ["Cracker", "Wall", "Door", "Pebble", "Erase", "Undo erasing"] {
       box = tab.bounding_box(name)
-      expect is_inside(box, BoundingBox { x: 0, y: 0, width: F64(width), height: 780 })
+      expect is_inside(box, whole_window(width, 780))
       expect box.y.is_near(undo.y, 5) and not box.overlaps(tab.bounding_box(css(".toast")))
     }
 

@@ -1,17 +1,19 @@
 // These watch replays, and look at their pictures. Places are in millimeters on the slab.
-import test_tabs { BoundingBox, BrowserTab, TestColor, becomes_true, css, open_tab, wait }
-import ../colony/world { World }
-import ../looking {
-  begin_stroke, draw_square_on_phone, is_inside, open_phone_on_bare_slab, color_at, color_under,
-  count_around, draw_square, is_ant, is_brick, is_cracker, is_glowing, is_pebble, is_slate,
-  is_yellow_chalk, look, open_page, open_paused_on_bare_slab, use_tool,
+import test_tabs { BrowserTab, TestColor, becomes_true, css, open_tab, wait }
+import ../testing/driving {
+  begin_stroke, draw_square, open_page, open_paused_on_bare_slab, open_phone_on_bare_slab,
+  row_times, use_tool,
 }
+import ../testing/looking {
+  color_at, color_under, count_around, has_pebble, is_ant, is_bare, is_brick, is_cracker,
+  is_glowing, is_slate, is_yellow_chalk, look,
+}
+import ../testing/pixels { is_inside, on_upright_phone, whole_window }
+import ../testing/twins { twin_of_first_world }
 
 with test_tabs
 
 fn time_shown(tab: BrowserTab) -> List<Text> { tab.texts(css(".replay time")) }
-
-fn row_times(tab: BrowserTab) -> List<Text> { tab.texts(css("tbody .standing + .figure")) }
 
 // How many places along a line from west to east have yellow chalk.
 fn chalk_between(tab: BrowserTab, west: Int, east: Int) -> Int {
@@ -31,7 +33,7 @@ test "a replay has its cracker alone, with the carriers and newcomers of that mo
   look(tab)
 
   // This twin is the world as it was four seconds after the crackers fell.
-  var twin = World.under_way(:garden, 3)
+  var twin = twin_of_first_world()
   var replay = twin.replay_of(2) else panic("the garden opens with five crackers")
   replay.seek(20)
   seen = replay.snapshot()
@@ -99,16 +101,15 @@ test "a replay has a pebble from when it was set down, and a stroke in it does n
   tab.click("Journeys")
   expect tab.is_visible("1.0 to 3.0 s")
 
-  // A pebble is told by its sunlit side, which is up and to the left.
   tab.click("Watch journey 1")
   tab.type("Moment", "20")
   look(tab)
-  expect time_shown(tab) == ["4.0 s of 10.0 s"] and count_around(tab, 148.5, 28, 2, is_slate) > 45
+  expect time_shown(tab) == ["4.0 s of 10.0 s"] and is_bare(tab, 148.5, 28)
 
   tab.type("Moment", "30")
   use_tool(tab, "Wall", [(255, 0), (255, 190)])
   look(tab)
-  expect count_around(tab, 148.5, 28, 2, is_pebble) > 45
+  expect has_pebble(tab, 150, 30)
   expect count_around(tab, 255, 31.5, 1.5, is_slate) > 45
 
   tab.click("Back")
@@ -240,7 +241,7 @@ fn after_two_seconds(meanwhile: fn(BrowserTab)) -> (List<Text>, List<TestColor>)
   tab.click("Pause")
   look(tab)
 
-  var twin = World.under_way(:garden, 3)
+  var twin = twin_of_first_world()
   for _ in 0..119 { twin.step() }
   heads = twin.ants.filter(ant => ant.errand != :indoors).map(ant => ant.at + ant.heading * 1.3)
   colors = heads[..100].map(at => color_under(tab, at))
@@ -287,7 +288,7 @@ fn cracker_pixels(tab: BrowserTab) -> List<(Int, Int)> {
 test "on a phone, a replay's cracker, slider and Back are in view, and the view is then as it was" {
   set_time_limit(10m)
   tab = open_phone_on_bare_slab()
-  draw_square_on_phone(tab, 160, 10)
+  draw_square(tab, 160, 10, framing: on_upright_phone)
 
   // With the list open, the top of the slab is out of view.
   tab.click("Journeys")
@@ -301,8 +302,7 @@ test "on a phone, a replay's cracker, slider and Back are in view, and the view 
   list = tab.bounding_box(css(".journeys"))
   for part in [css("canvas"), "Moment", "Back", css(".replay p"), css(".replay time")] {
     box = tab.bounding_box(part)
-    expect is_inside(box, BoundingBox { x: 0, y: 0, width: 390, height: 780 })
-      and not box.overlaps(list)
+    expect is_inside(box, whole_window(390, 780)) and not box.overlaps(list)
   }
 
   for part in [".journeys", ".replay p"] { expect not tab.overflows_horizontally(css(part)) }
