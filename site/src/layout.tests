@@ -1,7 +1,7 @@
 // These measure the page in windows of many sizes, in pixels. A touch screen makes the controls
 // larger.
 import shading { vec2 }
-import test_tabs { BoundingBox, BrowserTab, TestColor, css, open_blank_tab, wait }
+import test_tabs { BoundingBox, BrowserTab, css, open_blank_tab, wait }
 import ./page/viewport { Viewport }
 import ./testing/driving { open_page }
 import ./testing/looking { color_under, is_cracker, is_slate, look }
@@ -149,33 +149,6 @@ fn expect_parts_apart(tab: BrowserTab, window: BoundingBox) {
   }
 }
 
-fn colors_about_the_middle(tab: BrowserTab) -> List<TestColor> {
-  look(tab)
-  picture = tab.bounding_box(css("canvas"))
-  List.filled_by(25, k => {
-    (across, down) = (F64(k % 5 - 2) * 40, F64(k / 5 - 2) * 40)
-    tab.color_at(css("canvas"), picture.width / 2 + across, picture.height / 2 + down)
-  })
-}
-
-test "picking a tool keeps the zoom, and the place in the middle of the picture" {
-  set_time_limit(10m)
-  (width, height, has_touch) =
-    each((360, 590, true), (360, 700, true), (375, 712, true), (360, 640, false))
-  tab = open_page(width: width, height: height, has_touch: has_touch)
-  tab.click("Pause")
-  wait(50ms)
-  for _ in 0..2 { tab.click("Zoom in") }
-  before = colors_about_the_middle(tab)
-  expect tab.is_disabled("Zoom in") and Set.of(before).size > 10
-
-  for tool in ["Door", "Cracker", "Wall", "Pebble", "Erase"] {
-    tab.click(tool)
-    after = colors_about_the_middle(tab)
-    expect tab.is_disabled("Zoom in") and after == before
-  }
-}
-
 // The view is fitted to the picture, so a change in its size would move or rescale the view.
 test "in any window, the picture has the same size and place whichever tool is in hand" {
   set_time_limit(10m)
@@ -189,20 +162,4 @@ test "in any window, the picture has the same size and place whichever tool is i
   })
 
   expect pictures.all(others => others == pictures[0])
-}
-
-test "no control but those for the view changes the zoom, however much room it leaves the picture" {
-  set_time_limit(10m)
-  tab = open_page(has_touch: true)
-  tab.click("Pause")
-  for height in 560..680 by 30 {
-    tab.resize(360, height)
-    wait(50ms)
-    while tab.is_enabled("Zoom in") { tab.click("Zoom in") }
-    for control in ["Wall", "Door", "Journeys", "Cracker", "Journeys"] {
-      tab.click(control)
-      wait(50ms)
-      expect tab.is_disabled("Zoom in")
-    }
-  }
 }

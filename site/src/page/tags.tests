@@ -1,9 +1,30 @@
-// These measure the tags in a browser. Places are in millimeters on the slab.
-import test_tabs { BrowserTab, css, wait }
-import ../testing/driving { draw_square, open_paused_on_bare_slab, open_phone_on_bare_slab }
-import ../testing/pixels { is_inside, on_upright_phone }
+// These read and measure the tags. Places are in millimeters on the slab.
+import test_tabs { BrowserTab, becomes_true, css, wait }
+import ../testing/driving {
+  draw_square, open_page, open_paused_on_bare_slab, open_phone_on_bare_slab, point_at,
+}
+import ../testing/pixels { is_inside, on_upright_phone, pixel_of }
 
 with test_tabs
+
+test "a cracker's tag says how many more ants it needs, and then how its crew is doing" {
+  set_time_limit(5m)
+  tab = open_page()
+  tab.click("Pebble garden")
+  tab.click("Bare slab")
+  wait(50ms)
+
+  // With its dough it's 25 mm square, less its corners, and an ant lifts 60 square millimeters.
+  draw_square(tab, 230, 95)
+  expect tab.texts(css(".tag")) == ["needs 11 more ants"]
+  tag = tab.bounding_box(css(".tag"))
+  expect (tag.x + tag.width / 2).is_near(pixel_of(tab, 230, 95).0, 3)
+
+  point_at(tab, 235, 95)
+  expect becomes_true(10s, () => tab.has_text(css(".stage"), " ants, led by a newcomer"))
+  point_at(tab, 20, 20)
+  expect tab.count(css(".tag")) == 0
+}
 
 fn expect_readable_tags(tab: BrowserTab, count: Int) {
   tags = tab.bounding_boxes(css(".tag"))

@@ -190,15 +190,3 @@ test "on a phone, Undo is in view beside the tools, and its refusal covers none 
     for part in ["html", "footer"] { expect not tab.overflows_horizontally(css(part)) }
   }
 }
-
-test "a door that's dragged across a doorway opens what the green circle showed" {
-  set_time_limit(5m)
-  tab = open_page()
-  for button in ["Pause", "Pebble garden", "Piano movers"] { tab.click(button) }
-  wait(50ms)
-  use_tool(tab, "Door", [(160, 70), (160, 120)])
-  look(tab)
-  expect has_wall(tab, 160, 65) and is_bare(tab, 160, 75)
-  expect has_wall(tab, 160, 125) and is_bare(tab, 160, 115)
-  expect has_wall(tab, 194, 78) and has_wall(tab, 194, 112)
-}

@@ -1,0 +1,67 @@
+// These move the view, and check what leaves it alone. Places are in millimeters on the slab.
+import test_tabs { BrowserTab, TestColor, css, wait }
+import ../testing/driving { open_page }
+import ../testing/looking { count_around, is_black, look }
+import ../testing/pixels { pixel_of }
+
+with test_tabs
+
+test "a pinch zooms in, and drops no cracker" {
+  set_time_limit(5m)
+  tab = open_page()
+  wait(50ms)
+  tab.click("Pause")
+  (x, y) = pixel_of(tab, 288, 95)
+  tab.finger_down(css("canvas"), x, y, finger: 1)
+  tab.finger_down(css("canvas"), x - 60, y, finger: 2)
+  tab.finger_move(css("canvas"), x - 300, y, finger: 2)
+  tab.finger_up(finger: 2)
+  tab.finger_up(finger: 1)
+  look(tab)
+
+  // The hole now reaches to where the mound was.
+  expect count_around(tab, 288, 95, 10, is_black) == 90
+}
+
+fn colors_about_the_middle(tab: BrowserTab) -> List<TestColor> {
+  look(tab)
+  picture = tab.bounding_box(css("canvas"))
+  List.filled_by(25, k => {
+    (across, down) = (F64(k % 5 - 2) * 40, F64(k / 5 - 2) * 40)
+    tab.color_at(css("canvas"), picture.width / 2 + across, picture.height / 2 + down)
+  })
+}
+
+test "picking a tool keeps the zoom, and the place in the middle of the picture" {
+  set_time_limit(10m)
+  (width, height, has_touch) =
+    each((360, 590, true), (360, 700, true), (375, 712, true), (360, 640, false))
+  tab = open_page(width: width, height: height, has_touch: has_touch)
+  tab.click("Pause")
+  wait(50ms)
+  for _ in 0..2 { tab.click("Zoom in") }
+  before = colors_about_the_middle(tab)
+  expect tab.is_disabled("Zoom in") and Set.of(before).size > 10
+
+  for tool in ["Door", "Cracker", "Wall", "Pebble", "Erase"] {
+    tab.click(tool)
+    after = colors_about_the_middle(tab)
+    expect tab.is_disabled("Zoom in") and after == before
+  }
+}
+
+test "no control but those for the view changes the zoom, however much room it leaves the picture" {
+  set_time_limit(10m)
+  tab = open_page(has_touch: true)
+  tab.click("Pause")
+  for height in 560..680 by 30 {
+    tab.resize(360, height)
+    wait(50ms)
+    while tab.is_enabled("Zoom in") { tab.click("Zoom in") }
+    for control in ["Wall", "Door", "Journeys", "Cracker", "Journeys"] {
+      tab.click(control)
+      wait(50ms)
+      expect tab.is_disabled("Zoom in")
+    }
+  }
+}
