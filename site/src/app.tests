@@ -1,5 +1,5 @@
 // These follow the whole page as time passes. The tests of each part are in page/, and those of the
-// layout are beside this file. Places are in millimeters on the slab.
+// layout and of phones are beside this file. Places are in millimeters on the slab.
 import test_tabs { becomes_true, css, wait }
 import ./testing/driving { open_page, use_tool }
 import ./testing/looking { count_around, is_cracker, is_slate, look }
@@ -47,16 +47,4 @@ test "on a bare slab, a cracker from the box is carried home and eaten" {
   wait(1s)
   look(tab)
   expect count_around(tab, 273, 95, 5, is_cracker) < 30
-}
-
-test "the controls fit on a phone" {
-  set_time_limit(5m)
-  tab = open_page()
-  tab.resize(360, 740)
-  for part in ["header", "footer"] { expect not tab.overflows_horizontally(css(part)) }
-  legend = tab.bounding_box(css(".legend"))
-  expect legend.y + legend.height < tab.bounding_box("Zoom in").y
-
-  tab.click("Help")
-  expect tab.bounding_box(css("dialog h2")).y > 0
 }

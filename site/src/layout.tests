@@ -1,29 +1,10 @@
 // These measure the page in windows of many sizes, in pixels. A touch screen makes the controls
 // larger.
-import shading { vec2 }
-import test_tabs { BoundingBox, BrowserTab, css, open_blank_tab, wait }
-import ./page/viewport { Viewport }
-import ./testing/driving { open_page }
-import ./testing/looking { color_under, is_cracker, is_slate, look }
-import ./testing/pixels { Framing, is_inside, whole_window }
-import ./testing/twins { twin_of_first_world }
+import test_tabs { BoundingBox, BrowserTab, css, open_blank_tab }
+import ./testing/fitting { expect_a_picture, expect_controls_in_view, tool_names }
+import ./testing/pixels { is_inside, whole_window }
 
 with test_tabs
-
-const tool_names: List<Text> = ["Cracker", "Wall", "Door", "Pebble", "Erase"]
-
-test "with touch, Undo and all five tools are in view on an upright phone" {
-  set_time_limit(5m)
-  (width, height) = each((320, 568), (360, 740), (375, 667), (390, 780))
-  tab = open_page(width: width, height: height, has_touch: true)
-  boxes = (tool_names + ["Undo"]).map(name => tab.bounding_box(name))
-  for k, box in boxes {
-    expect is_inside(box, whole_window(width, height))
-    expect not boxes[..k].any(other => other.overlaps(box))
-  }
-
-  for part in ["html", "footer"] { expect not tab.overflows_horizontally(css(part)) }
-}
 
 // The layout is the same without a GPU, and much quicker to measure. This scene has the longest
 // title and the longest story.
@@ -33,18 +14,6 @@ fn open_without_gpu(has_touch: Bool) -> BrowserTab {
   tab.visit("/")
   for button in ["Pebble garden", "The tempting slit"] { tab.click(button) }
   tab
-}
-
-// Each control but those in the list is wholly in the window, and has its place to itself.
-fn expect_controls_in_view(tab: BrowserTab, window: BoundingBox) {
-  boxes = tab.bounding_boxes(css(":is(header, .stage, .replay, footer) :is(button, input), .tally"))
-  expect boxes.size >= 16
-  for k, box in boxes {
-    expect is_inside(box, window) and box.width >= 26
-    expect not boxes[..k].any(other => other.overlaps(box))
-  }
-
-  expect not tab.overflows_horizontally(css("html, header, footer, .toolbar button"))
 }
 
 test "at any width from 320, every control is in view, and a finger has room on each tool" {
@@ -58,56 +27,6 @@ test "at any width from 320, every control is in view, and a finger has room on 
       expect tab.bounding_boxes(css(".toolbar button")).all(box => min(box.width, box.height) >= 44)
     }
   }
-}
-
-fn expect_a_picture(tab: BrowserTab, window: BoundingBox) {
-  picture = tab.bounding_box(css("canvas"))
-  expect is_inside(picture, window) and picture.height * 3 >= window.height
-}
-
-test "on a small or sideways phone, there's a picture with the list or a replay open too" {
-  set_time_limit(10m)
-  (width, height) = each((320, 568), (375, 553), (390, 664), (667, 331), (750, 342))
-  tab = open_page(width: width, height: height, has_touch: true)
-  for button in ["Pause", "Journeys", "Watch journey 5"] {
-    tab.tap(button)
-    expect_a_picture(tab, whole_window(width, height))
-  }
-
-  expect_journey_5(tab)
-  tab.tap("Moment")
-  middle = tab.value("Moment").to_int() else panic("a slider has a number")
-  expect middle is 25 | 26
-  tab.tap("Play")
-  wait(500ms)
-  expect tab.value("Moment") == "{middle + 2}"
-
-  tab.tap("Back")
-  tab.scroll_by(css(".journeys"), 0, 2000)
-  expect is_inside(tab.bounding_box(css(".journeys")), whole_window(width, height))
-  tab.tap("Try again: journey 1")
-  expect tab.texts(css(".standing small")) == ["again of 1"]
-}
-
-// A twin of the page's world and view says where the replay has its cracker, carriers and chalk.
-fn expect_journey_5(tab: BrowserTab) {
-  look(tab)
-  replay = twin_of_first_world().replay_of(5) else panic("the garden has five crackers")
-  (picture, page) = (tab.bounding_box(css("canvas")), tab.bounding_box(css("main")))
-  var sight = Viewport()
-  sight.resize(vec2(F32(picture.width), F32(picture.height)), is_upright: page.height > page.width)
-  (top_left, bottom_right) = replay.corners()
-  sight.take_in(top_left, bottom_right)
-  center = sight.place_under(sight.window / 2).to_f64()
-  framing = Framing { zoom: F64(sight.zoom), center: (center.x, center.y) }
-
-  seen = replay.snapshot()
-  inside = seen.shape.handles.map(handle => seen.pose.place(handle.at - handle.outward * 2))
-  expect inside.count(at => is_cracker(color_under(tab, at, framing: framing))) > inside.size / 2
-  carriers = seen.carriers.map(ant => color_under(tab, ant.at, framing: framing))
-  expect carriers.count(color => color.r > color.b) > carriers.size / 2
-  chalk = replay.chalk().marks[..20].map(mark => mark.pose.place(seen.shape.points[0]))
-  expect chalk.count(at => not is_slate(color_under(tab, at, framing: framing))) > chalk.size / 2
 }
 
 // Most are just past a size at which style.css changes the layout, where it has least room.

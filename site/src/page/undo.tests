@@ -2,7 +2,6 @@
 import test_tabs { BrowserTab, TestColor, becomes_true, css, role, wait }
 import ../testing/driving { draw_square, open_page, open_paused_on_bare_slab, standings, use_tool }
 import ../testing/looking { color_at, has_pebble, has_wall, is_bare, is_brick, is_pebble, look }
-import ../testing/pixels { is_inside, whole_window }
 
 with test_tabs
 
@@ -166,27 +165,4 @@ test "a replay has an undone pebble for as long as it stood, and nothing can be 
   look(tab)
   expect has_wall(tab, 37, 175)
   expect_next(tab, "Undo wall")
-}
-
-test "on a phone, Undo is in view beside the tools, and its refusal covers none of them" {
-  set_time_limit(5m)
-  tab = open_paused_on_bare_slab()
-  for tool in ["Pebble", "Erase"] { use_tool(tab, tool, [(160, 95)]) }
-  draw_square(tab, 160, 95)
-  tab.press("z")
-  wait(500ms)
-  expect tab.is_visible("A cracker is in the way. Undo again once it has moved, or erase it.")
-
-  for width in [390, 360, 320] {
-    tab.resize(width, 780)
-    wait(50ms)
-    undo = tab.bounding_box("Undo erasing")
-    for name in ["Cracker", "Wall", "Door", "Pebble", "Erase", "Undo erasing"] {
-      box = tab.bounding_box(name)
-      expect is_inside(box, whole_window(width, 780))
-      expect box.y.is_near(undo.y, 5) and not box.overlaps(tab.bounding_box(css(".toast")))
-    }
-
-    for part in ["html", "footer"] { expect not tab.overflows_horizontally(css(part)) }
-  }
 }

@@ -1,14 +1,12 @@
 // These watch replays, and look at their pictures. Places are in millimeters on the slab.
 import test_tabs { BrowserTab, TestColor, becomes_true, css, open_tab, wait }
 import ../testing/driving {
-  begin_stroke, draw_square, open_page, open_paused_on_bare_slab, open_phone_on_bare_slab,
-  row_times, use_tool,
+  begin_stroke, draw_square, open_page, open_paused_on_bare_slab, row_times, use_tool,
 }
 import ../testing/looking {
   color_at, color_under, count_around, has_pebble, is_ant, is_bare, is_brick, is_cracker,
   is_glowing, is_slate, is_yellow_chalk, look,
 }
-import ../testing/pixels { is_inside, on_upright_phone, whole_window }
 import ../testing/twins { twin_of_first_world }
 
 with test_tabs
@@ -269,43 +267,4 @@ test "listing and watching change nothing in the world" {
   })
 
   expect watched == after_two_seconds(_ => {})
-}
-
-// The picture is tried every 20 pixels. A place only counts if one beside it does too, since an
-// ant's glint has the same color.
-fn cracker_pixels(tab: BrowserTab) -> List<(Int, Int)> {
-  look(tab)
-  var found = List<(Int, Int)>()
-  for y in 10..tab.bounding_box(css("canvas")).height.to_int_clamped() by 20 {
-    for x in 10..390 by 20 {
-      if is_cracker(tab.color_at(css("canvas"), F64(x), F64(y))) { found.push((x, y)) }
-    }
-  }
-
-  found.filter(((x, y)) => found.has((x - 20, y)) or found.has((x + 20, y)))
-}
-
-test "on a phone, a replay's cracker, slider and Back are in view, and the view is then as it was" {
-  set_time_limit(10m)
-  tab = open_phone_on_bare_slab()
-  draw_square(tab, 160, 10, framing: on_upright_phone)
-
-  // With the list open, the top of the slab is out of view.
-  tab.click("Journeys")
-  expect cracker_pixels(tab).is_empty()
-  tab.click("Watch journey 1")
-  wait(50ms)
-
-  // It's 70 pixels square, and the legend ends 25 pixels down.
-  seen = cracker_pixels(tab)
-  expect seen.size >= 9 and seen.all(((x, y)) => 155 < x < 235 and 25 < y < 110)
-  list = tab.bounding_box(css(".journeys"))
-  for part in [css("canvas"), "Moment", "Back", css(".replay p"), css(".replay time")] {
-    box = tab.bounding_box(part)
-    expect is_inside(box, whole_window(390, 780)) and not box.overlaps(list)
-  }
-
-  for part in [".journeys", ".replay p"] { expect not tab.overflows_horizontally(css(part)) }
-  tab.click("Back")
-  expect cracker_pixels(tab).is_empty()
 }
