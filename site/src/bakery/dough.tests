@@ -11,7 +11,7 @@ test "a loop that's nearly closed comes out filled, and a U stays open" {
   expect outline.encloses(bake(u[..] + [vec2(12, 0)]), vec2(15, 15))
 }
 
-test "a tall U and a W stay open too" {
+test "a tall U and a W stay open" {
   u = [vec2(0, 0), vec2(0, 60), vec2(22, 60), vec2(22, 0)]
   expect not outline.encloses(bake(u), vec2(11, 30))
 
@@ -64,7 +64,7 @@ test "a loop is filled, whether the hand stops short or goes too far" (
   expect outline.encloses(bake(oval), vec2(0, 0))
 }
 
-test "so is one that goes past its start without touching it" {
+test "a loop that goes past its start without touching it is filled" {
   (sweep, drift) = (F32(each(102..=113)) / 100, F32(each(6, 8)))
   ring = List.filled_by(60, k => direction(F32(k) / 59 * sweep * tau) * (22 + F32(k) / 59 * drift))
   expect outline.encloses(bake(ring), vec2(0, 0))
@@ -83,7 +83,7 @@ test "any scribble makes a cracker that the yard accepts and a crew can lift" (
   expect can_be_carried(Shape(bake(stroke)))
 }
 
-test "so does every recipe" {
+test "every recipe makes a cracker that the yard accepts and a crew can lift" {
   for recipe in Recipe.all { expect can_be_carried(recipe.bake()) }
 }
 

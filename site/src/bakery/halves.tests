@@ -47,7 +47,7 @@ test "the halves of a cracker with a crevice beside its neck don't overlap" {
 }
 
 // Fewer than one scribble in a hundred has such a crevice, so it takes many to meet some.
-test "nor do the halves of 1,200 scribbles" {
+test "none of 1,200 scribbles breaks into halves that overlap" {
   set_time_limit(2m)
   var dice = Dice(each(0..1200))
   corners = dice.between(4, 11).to_int_clamped(0)

@@ -27,7 +27,7 @@ fn expect_openings(world: World, x: F32, wanted: [(F32, F32)]) {
   }
 }
 
-test "a drag across a doorway widens it by the stretch that was dragged over" {
+test "a door that's dragged across a doorway widens it by the stretch that was dragged over" {
   var world = World(:piano, 4)
   second_wall = copy world.yard.obstacles[2..]
   for (from, to) in [(F32(70), F32(120)), (120, 70)] {
@@ -41,7 +41,7 @@ test "a drag across a doorway widens it by the stretch that was dragged over" {
   expect_openings(world, 160, [(83, 130)])
 }
 
-test "a tap or a drag in the middle of a slit widens it on both sides" {
+test "a door that's tapped or dragged in the middle of a slit widens it on both sides" {
   var world = World(:slit, 4)
   tap(edit world, :door, 195, 95)
   expect_openings(world, 195, [(84, 106)])
@@ -50,7 +50,7 @@ test "a tap or a drag in the middle of a slit widens it on both sides" {
   expect_openings(world, 195, [(80, 110)])
 }
 
-test "a tap or a drag can be a little beside the wall" {
+test "a tap or a drag that's a little beside a wall opens a door in it" {
   var world = World(:bare, 4)
   lay_wall_across(edit world, 200)
   tap(edit world, :door, 206, 40)

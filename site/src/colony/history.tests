@@ -78,7 +78,7 @@ test "one stroke's erased pebble and wall come back together, but not its cracke
   expect world.yard.loads.is_empty() and world.logbook.find(1)?.ending?.outcome == :erased
 }
 
-test "a stroke that's refused, or changes no wall or pebble, doesn't count" {
+test "a stroke that's refused, or changes no wall or pebble, isn't one to undo" {
   var world = World.under_way(:bare, 4)
   tap(edit world, :pebble, 150, 30)
   expect tap(edit world, :door, 60, 150) fails Refusal.no_wall
@@ -94,7 +94,7 @@ test "a stroke that's refused, or changes no wall or pebble, doesn't count" {
   expect world.logbook.find(2)?.ending?.outcome == :erased
 }
 
-test "it goes back 20 strokes, and no more" {
+test "Undo goes back 20 strokes, and no more" {
   var world = World(:bare, 4)
   for k in 0..21 {
     tap(edit world, :pebble, F32(30 + k % 7 * 30), F32(30 + k / 7 * 60))

@@ -126,7 +126,7 @@ test "strokes that are undone leave a crew that got no nearer meanwhile just as 
   expect place_of_discovery(world) == wanted
 }
 
-test "nor does a crew gain by a short cut that's walled up again, or a detour that's rubbed out" {
+test "a crew gains nothing by a short cut that's walled up again, or a detour that's rubbed out" {
   var world = stuck_at(F32(each(60, 80, 100)))
   wanted = place_of_discovery(world)
   (first, second, x) = each((Tool.door, Tool.wall, F32(200)), (Tool.wall, Tool.erase, F32(150)))
@@ -159,7 +159,7 @@ test "travel while the nest is walled off doesn't become a discovery when the wa
   expect mood_after(edit world, 135, 1) == :lost and mood_after(edit world, 155, 1) == :discovering
 }
 
-test "a pebble in the hollow of a cracker, right on its center, is no discovery either" {
+test "a pebble in the hollow of a cracker, right on its center, is no discovery" {
   curl = dough.bake(List.filled_by(41, k => vec2(100, 95) + direction(1 + F32(k) * 0.1) * 28))
   var world = world_with_a_crew(cracker: Shape(curl))
   expect mood_after(edit world, 100, 8 * 60) == :lost

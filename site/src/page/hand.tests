@@ -80,7 +80,7 @@ test "a nudge of the mouse isn't part of a finger's stroke" {
   expect tab.texts(css(".tag")) == ["needs 11 more ants"]
 }
 
-test "nor does a pointer that isn't pressed on the slab change a stroke at any stage, or end it" {
+test "a pointer that isn't pressed on the slab can't change a stroke at any stage, or end it" {
   set_time_limit(5m)
   tab = open_paused_on_bare_slab()
   for is_dragged_in in [true, false] {

@@ -9,7 +9,7 @@ fn expect_next(tab: BrowserTab, name: Str) {
   expect tab.is_enabled(name) and tab.attribute(name, "data-tip") == name
 }
 
-test "each press takes back one of two walls that cross" {
+test "each press of Undo takes back one of two walls that cross" {
   set_time_limit(10m)
   tab = open_paused_on_bare_slab()
   expect tab.is_disabled("Undo")
@@ -31,7 +31,7 @@ test "each press takes back one of two walls that cross" {
   expect tab.is_visible("Pause")
 }
 
-test "Z closes a door" {
+test "Z undoes a door" {
   set_time_limit(5m)
   tab = open_paused_on_bare_slab()
   use_tool(tab, "Wall", [(255, 0), (255, 190)])
@@ -84,7 +84,7 @@ fn colors_between(tab: BrowserTab, west: Int, east: Int, y: F64) -> List<TestCol
   List.filled_by(east - west, k => color_at(tab, F64(west + k), y))
 }
 
-test "an erased pebble and part of a wall come back just as they looked" {
+test "Undo brings back an erased pebble and part of a wall just as they looked" {
   set_time_limit(5m)
   tab = open_page()
   tab.click("Pause")
@@ -104,7 +104,7 @@ test "an erased pebble and part of a wall come back just as they looked" {
   expect tab.is_disabled("Undo")
 }
 
-test "refusals, crackers and the rubbing of bare ground leave a pebble next" {
+test "refusals, crackers and the rubbing of bare ground leave a pebble as the next to undo" {
   set_time_limit(5m)
   tab = open_paused_on_bare_slab()
   use_tool(tab, "Pebble", [(150, 30)])
@@ -121,7 +121,7 @@ test "refusals, crackers and the rubbing of bare ground leave a pebble next" {
   expect standings(tab) == ["erased", "under way"]
 }
 
-test "it goes back 20 strokes, and choosing a scene forgets them" {
+test "Undo goes back 20 strokes, and choosing a scene forgets them" {
   set_time_limit(10m)
   tab = open_paused_on_bare_slab()
   places = List.filled_by(21, k => (F64(30 + k % 7 * 30), F64(30 + k / 7 * 60)))
