@@ -3,29 +3,9 @@ import shading { Vec2, direction, vec2 }
 import ../rules/clearance { Disc }
 import ../rules/yard { Obstacle }
 import ./dice { Dice }
-import ./helpers { drag, lay_wall_across, tap, use_tool }
+import ./helpers { drag, expect_openings, lay_wall_across, openings_at, tap, use_tool }
 import ./tools { Refusal, undo }
 import ./world { World }
-
-// The clear spaces between the ends of the walls that run down the slab at `x`.
-fn openings_at(world: World, x: F32) -> List<(F32, F32)> {
-  heights = world.yard.obstacles
-    .filter(obstacle => obstacle.material == :wall)
-    .flat_map(wall => wall.discs.map(disc => disc.center.in_mm()))
-    .filter(at => (at.x - x).abs() < 1)
-    .sorted_by(at => at.y.to_int_clamped())
-  List
-    .filled_by(heights.size - 1, k => (heights[k].y + 2.4, heights[k + 1].y - 2.4))
-    .filter(((top, bottom)) => top < bottom)
-}
-
-fn expect_openings(world: World, x: F32, wanted: [(F32, F32)]) {
-  found = openings_at(world, x)
-  expect found.size == wanted.size
-  for k, (top, bottom) in wanted {
-    expect found[k].0.is_near(top, 3) and found[k].1.is_near(bottom, 3)
-  }
-}
 
 test "a door that's dragged across a doorway widens it by the stretch that was dragged over" {
   var world = World(:piano, 4)
@@ -142,4 +122,15 @@ test "a door that's wholly in a doorway is refused, and takes nothing from its p
   (from, to) = each((F32(85), F32(91)), (86, 104))
   expect drag(edit world, :door, vec2(160, from), vec2(160, to)) fails Refusal.no_wall
   expect world.yard.obstacles == World(:piano, 4).yard.obstacles
+}
+
+test "a door whose circle reaches a second wall opens both, and one Undo closes both" {
+  var world = World.under_way(:piano, 4)
+  walls = copy world.yard.obstacles
+  drag(edit world, :door, vec2(160, 45), vec2(160, 145))
+  expect_openings(world, 160, [(45, 145)])
+  expect_openings(world, 194, [(57, 133)])
+
+  undo(edit world)
+  expect world.yard.obstacles == walls
 }

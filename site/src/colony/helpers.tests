@@ -1,5 +1,6 @@
-// What any test of the colony may need: making a stroke, seating a crew, and letting time pass. A
-// stroke that's refused fails, as the real one does. Places are in millimeters.
+// What any test of the colony may need: making a stroke, seating a crew, letting time pass and
+// measuring a doorway. A stroke that's refused fails, as the real one does. Places are in
+// millimeters.
 import shading { Vec2, vec2 }
 import ../rules/roster { Grip, Roster, Ticks }
 import ./tools { Stroke, Tool }
@@ -56,5 +57,28 @@ pub fn run(edit world: World, seconds: Int) {
 pub fn run_until_ended(edit world: World, number: Int) {
   for _ in 0..180 * 60 {
     if world.logbook.under_way.has(number) { world.step() }
+  }
+}
+
+// ## Openings
+
+// The clear spaces between the ends of the walls that run down the slab at `x`.
+pub fn openings_at(world: World, x: F32) -> List<(F32, F32)> {
+  heights = world.yard.obstacles
+    .filter(obstacle => obstacle.material == :wall)
+    .flat_map(wall => wall.discs.map(disc => disc.center.in_mm()))
+    .filter(at => (at.x - x).abs() < 1)
+    .sorted_by(at => at.y.to_int_clamped())
+  List
+    .filled_by(heights.size - 1, k => (heights[k].y + 2.4, heights[k + 1].y - 2.4))
+    .filter(((top, bottom)) => top < bottom)
+}
+
+// Each end may be 3 mm out.
+pub fn expect_openings(world: World, x: F32, wanted: [(F32, F32)]) {
+  found = openings_at(world, x)
+  expect found.size == wanted.size
+  for k, (top, bottom) in wanted {
+    expect found[k].0.is_near(top, 3) and found[k].1.is_near(bottom, 3)
   }
 }

@@ -6,7 +6,9 @@ import ../bakery/shape { Pose, Shape }
 import ../testing/twins { twin_of_chosen }
 import ./dice { Dice }
 import ./haul { Mood }
-import ./helpers { drag, lay_wall_across, run, seat_twenty, tap, use_tool }
+import ./helpers {
+  drag, draw_square, lay_wall_across, run, run_until_ended, seat_twenty, tap, use_tool,
+}
 import ./ticks
 import ./tools { Tool, undo }
 import ./world { World }
@@ -165,4 +167,17 @@ test "a pebble in the hollow of a cracker, right on its center, is no discovery"
   expect mood_after(edit world, 100, 8 * 60) == :lost
   drag(edit world, :pebble, vec2(100, 95), vec2(100, 99))
   expect mood_after(edit world, 90, 1) == :lost
+}
+
+test "while the nest is walled off, a crew gives up after 70 seconds, however far it has come" {
+  set_time_limit(3m)
+  var world = twin_of_chosen(:bare)
+  lay_wall_across(edit world, 255)
+  draw_square(edit world, 20, 95)
+  run_until_ended(edit world, 1)
+
+  trip = world.logbook.find(1) else panic("the square has a journey")
+  expect trip.snapshots.any(seen => seen.pose.center.x > 220)
+  expect trip.ending?.outcome == :gnawed and 70 * 60 <= trip.age <= 75 * 60
+  expect trip.spent_while(:discovering) == 0
 }

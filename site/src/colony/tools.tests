@@ -1,5 +1,5 @@
-import shading { vec2 }
-import ./helpers { drag, lay_wall_across, tap, use_tool }
+import shading { direction, vec2 }
+import ./helpers { drag, draw_square, expect_openings, lay_wall_across, tap, use_tool }
 
 test "a wall cuts off the way home, and a door opens it again" {
   var world = World(:bare, 1)
@@ -81,4 +81,52 @@ test "rubbing out nothing makes no difference to a crew that's stuck" {
       expect world.hauls[id].mood == haul.mood and world.hauls[id].stalled == haul.stalled
     }
   }
+}
+
+test "a wall that's laid across the nest is left out over the mound, and is undone as one" {
+  var world = World.under_way(:bare, 4)
+  drag(edit world, :wall, vec2(288, 0), vec2(288, 190))
+  expect world.yard.obstacles.size == 2
+  expect_openings(world, 288, [(78, 112)])
+
+  undo(edit world)
+  expect world.yard.obstacles.is_empty()
+}
+
+// How far a pebble reaches from a place, in one direction.
+fn reach_of(pebble: Obstacle, from: Vec2, way: Vec2) -> F32 {
+  reaches = pebble.discs.map(disc => (disc.center.in_mm() - from).dot(way) + disc.radius_in_mm())
+  reaches.max() else panic("a pebble has discs")
+}
+
+test "a pebble is centered where its stroke began, and is from 7 to 40 mm across" {
+  var world = World.under_way(:bare, 4)
+  cases: List<(Vec2, Vec2, F32)> = [
+    (vec2(60, 95), vec2(60, 95), 14),
+    (vec2(100, 40), vec2(103.2, 40), 7),
+    (vec2(160, 95), vec2(170, 95), 20),
+    (vec2(220, 95), vec2(280, 95), 40),
+  ]
+  for k, (from, to, narrowest) in cases {
+    drag(edit world, :pebble, from, to)
+    pebble = world.yard.obstacles[k]
+    ways = List.filled_by(360, degrees => direction(F32(degrees).to_radians()))
+    reaches = ways.map(way => (reach_of(pebble, from, way), reach_of(pebble, from, -way)))
+    expect reaches.map(((ahead, behind)) => ahead + behind).min()?.is_near(narrowest, 0.02) == true
+    expect reaches.all(((ahead, behind)) => ahead.is_near(behind, 0.01))
+  }
+}
+
+test "the eraser spares a cracker that it only brushes, but not a pebble" {
+  var world = World.under_way(:bare, 4)
+  draw_square(edit world, 100, 95)
+  drag(edit world, :pebble, vec2(140, 95), vec2(144, 95))
+  tap(edit world, :erase, 115, 95)
+  expect world.yard.loads.size == 1 and world.yard.obstacles.size == 1
+  expect world.history.changes.last()?.tool == :pebble
+
+  tap(edit world, :erase, 140, 86.5)
+  expect world.yard.loads.size == 1 and world.yard.obstacles.is_empty()
+  tap(edit world, :erase, 110, 95)
+  expect world.yard.loads.is_empty() and world.logbook.find(1)?.ending?.outcome == :erased
 }
