@@ -1,7 +1,7 @@
 // These work the list of journeys. Places are in millimeters on the slab.
 import test_tabs { BrowserTab, becomes_true, css, open_tab, wait }
 import ../colony/helpers
-import ../testing/driving { draw_square, open_paused_on_bare_slab, standings, use_tool }
+import ../testing/driving { draw_square, open_page, open_paused_on_bare_slab, standings, use_tool }
 import ../testing/twins { twin_of_chosen, twin_of_first_world }
 
 with test_tabs
@@ -146,4 +146,25 @@ test "a row says that its cracker was gnawed in two or eaten, and whose half it 
   rows = [1, 2].filter_map(number => row_of(try world.logbook.find(number)))
   expect rows.map(row => row.standing) == ["gnawed in two", "eaten"]
   expect rows[0].origin is none and rows[1].origin == "half of 1"
+}
+
+// These figures change if anything at all changes in how the world runs.
+test "left alone, the page's first five journeys are always the same" {
+  set_time_limit(10m)
+  tab = open_page()
+  for button in ["Journeys", "Fast forward"] { tab.click(button) }
+  expect becomes_true(15s, () => standings(tab).reversed()[..5] == List.filled(5, Text("home")))
+
+  // The list has the newest first, so these go up from its end.
+  expect numbers(tab).reversed()[..5] == ["1", "2", "3", "4", "5"]
+  rows = figures(tab).chunks(3).list().reversed()
+  expect rows[..5].map(row => row[0]) == ["53.5 s", "52.0 s", "29.0 s", "35.4 s", "27.7 s"]
+  expect rows[..5].map(row => row[1]) == ["33.6 cm", "40.4 cm", "26.0 cm", "31.6 cm", "24.3 cm"]
+  expect tab.texts(css("tbody tr:last-child .times li")) == [
+    "led 28.2 s",
+    "going by feel 9.6 s",
+    "arguing 11.0 s",
+    "finding a way 4.0 s",
+    "waiting for ants 0.7 s",
+  ]
 }

@@ -1,8 +1,8 @@
 // These move the view, and check what leaves it alone. Places are in millimeters on the slab.
 import test_tabs { BrowserTab, TestColor, css, wait }
 import ../testing/driving { open_page }
-import ../testing/looking { count_around, is_black, look }
-import ../testing/pixels { pixel_of }
+import ../testing/looking { color_at, count_around, is_black, is_moss, look }
+import ../testing/pixels { Framing, pixel_of }
 
 with test_tabs
 
@@ -64,4 +64,52 @@ test "no control but those for the view changes the zoom, however much room it l
       expect tab.is_disabled("Zoom in")
     }
   }
+}
+
+test "turning a phone starts the zoom again" {
+  set_time_limit(10m)
+  tab = open_page(width: 390, height: 780, has_touch: true)
+  tab.tap("Pause")
+  wait(50ms)
+  as_loaded = colors_about_the_middle(tab)
+  while tab.is_enabled("Zoom in") { tab.tap("Zoom in") }
+  expect colors_about_the_middle(tab) != as_loaded
+
+  // There's moss just past the top and the bottom of the slab, and past each end.
+  tab.resize(780, 390)
+  wait(50ms)
+  look(tab)
+  expect tab.is_disabled("Zoom out") and is_black(color_at(tab, 288, 95))
+  for (x, y) in [(160.0, -6.0), (160, 196), (-6, 95), (326, 95)] {
+    expect is_moss(color_at(tab, x, y))
+  }
+
+  tab.resize(390, 780)
+  wait(50ms)
+  expect colors_about_the_middle(tab) == as_loaded
+  expect tab.is_enabled("Zoom in") and tab.is_enabled("Zoom out")
+}
+
+test "a drag with two fingers moves the picture, and lays no wall" {
+  set_time_limit(5m)
+  tab = open_page(has_touch: true)
+  for button in ["Pause", "Pebble garden", "Bare slab", "Wall"] { tab.tap(button) }
+  wait(50ms)
+  tab.tap("Zoom in")
+  look(tab)
+
+  // The nest is out of view, to the right.
+  (column, row) = pixel_of(tab, 288, 95, framing: Framing { zoom: 2 })
+  expect column > 1100 and not is_black(tab.color_at(css("canvas"), column - 300, row))
+
+  fingers = [(1, 250.0), (2, 400)]
+  for (finger, y) in fingers { tab.finger_down(css("canvas"), 700, y, finger: finger) }
+  for x in reverse 400..700 by 30 {
+    for (finger, y) in fingers { tab.finger_move(css("canvas"), F64(x), y, finger: finger) }
+  }
+
+  for (finger, _) in fingers { tab.finger_up(finger: finger) }
+  look(tab)
+  expect is_black(tab.color_at(css("canvas"), column - 300, row))
+  expect tab.is_disabled("Undo") and tab.count(css(".toast")) == 0
 }

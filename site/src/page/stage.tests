@@ -4,7 +4,7 @@ import test_tabs { BrowserTab, css, open_tab, role, wait }
 import ../bakery/outline
 import ../colony/haul { Mood }
 import ../colony/world { World }
-import ../testing/driving { open_page }
+import ../testing/driving { draw_square, open_page, open_paused_on_bare_slab, row_times }
 import ../testing/looking {
   color_at, color_under, count_around, is_ant, is_black, is_blue_chalk, is_brick, is_cracker,
   is_glowing, is_green_chalk, is_moss, is_pebble, is_pink_chalk, is_slate, is_soil, is_yellow_chalk,
@@ -75,6 +75,21 @@ fn is_under_an_arrow(at: Vec2, twin: World) -> Bool {
   }
 
   false
+}
+
+test "while the world is paused, a cracker and its second try both lie on the slab at once" {
+  set_time_limit(5m)
+  tab = open_paused_on_bare_slab()
+  draw_square(tab, 100, 95)
+  for button in ["Journeys", "Try again: journey 1"] { tab.click(button) }
+  expect row_times(tab) == ["0.0 s", "0.0 s"]
+  wait(50ms)
+  look(tab)
+
+  // The second lands just north of the first. One that was still in the air couldn't be seen.
+  expect count_around(tab, 100, 95, 9, is_cracker) > 65
+  expect count_around(tab, 101.5, 66.5, 9, is_cracker) > 65
+  for x in 85..=115 { expect not is_cracker(color_at(tab, F64(x), 80.7)) }
 }
 
 test "a load that's led leaves yellow outlines where it has been" {
