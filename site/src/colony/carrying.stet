@@ -20,7 +20,8 @@ pub fn step(edit world: World) {
     id = world.yard.loads[which].id
     tugs = pull_on(edit world, which)
     moved = move(edit world, which, tugs)
-    world.hauls[id].note_effort(tugs, moved)
+    world.hauls[id].motion = moved
+    world.hauls[id].crew.note_effort(tugs)
   }
 }
 

@@ -4,6 +4,7 @@ import ../bakery/halves { halves }
 import ../bakery/shape { Pose }
 import ../rules/roster { Ticks }
 import ../rules/yard { Load, Obstacle }
+import ./fall
 import ./journey { Outcome }
 import ./slab
 import ./ticks { ticks_a_second }
@@ -34,7 +35,7 @@ pub fn step(edit world: World) {
     if is_home(world.yard.loads[which], world.yard.obstacles) {
       nibble_away(edit world, which, :home)
       world.delivered += 1
-    } else if haul.stalled > patience and not gnaw_in_two(edit world, which) {
+    } else if haul.progress.stalled > patience and not gnaw_in_two(edit world, which) {
       nibble_away(edit world, which, :eaten)
     }
   }
@@ -80,7 +81,7 @@ fn gnaw_in_two(edit world: World, which: Size) -> Bool {
   for (piece, pose) in pieces {
     id = world.add_load(piece, pose, origin: :half_of(journey.number_of(load.id)), flavor: flavor)
       else panic("the yard said that it had room")
-    world.hauls[id].falling = 0
+    world.hauls[id].fall = fall.landed
   }
 
   true

@@ -96,7 +96,8 @@ test "a cracker that's on the mound is home, however near the walls stand" (
 // One tick passes for the slab's one load, whose crew has run out of patience.
 fn give_up(edit world: World) {
   edit haul = world.hauls[0]
-  (haul.mood, haul.stalled) = (:lost, patience + 1)
+  haul.mood = :lost
+  while haul.progress.stalled <= patience { haul.progress.follow(none, world.yard.obstacles) }
   step(edit world)
 }
 

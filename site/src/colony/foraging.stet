@@ -45,10 +45,10 @@ pub fn step(edit world: World) {
 pub fn scent_of_food(world: World) -> Field {
   var goals = List<Goal>()
   for load in world.yard.loads {
-    haul = world.hauls[load.id]
-    if not haul.is_found or haul.crew > haul.is_held.size * 3 / 4 { continue }
-    extra: F32 = if haul.crew < load.shape.quorum * 3 / 2 { 0 } else { 150 }
-    for place, is_held in haul.is_held {
+    crew = world.hauls[load.id].crew
+    if not crew.has_found_load or crew.size > crew.is_held.size * 3 / 4 { continue }
+    extra: F32 = if crew.size < load.shape.quorum * 3 / 2 { 0 } else { 150 }
+    for place, is_held in crew.is_held {
       if not is_held { goals.push(Goal { at: load.handle(place).stance(), extra }) }
     }
   }
@@ -129,8 +129,8 @@ fn nearest_vacancy(world: World, from: Vec2) -> Vacancy? {
   var nearest: Vacancy? = none, least: F32 = sensing_range
   for load in world.yard.loads {
     if (load.pose.center - from).length() > load.shape.reach + sensing_range { continue }
-    if world.hauls[load.id].falling > 0 { continue }
-    for place, is_held in world.hauls[load.id].is_held {
+    if not world.hauls[load.id].fall.is_over() { continue }
+    for place, is_held in world.hauls[load.id].crew.is_held {
       if is_held { continue }
       stance = load.handle(place).stance()
       if (stance - from).length() < least and is_open_ground(world.room, from, stance) {

@@ -2,7 +2,7 @@
 import shading { Vec2 }
 import ../bakery/shape { Pose }
 import ../rules/roster { LoadId, Ticks }
-import ./haul { Mood }
+import ./mood { Mood }
 import ./snapshot { Snapshot }
 import ./ticks { ticks_a_second }
 import ./trail { Mark, Trail }

@@ -1,7 +1,7 @@
 import shading { vec2 }
-import ./haul { Mood }
 import ./helpers { draw_square, lay_wall_across, run, run_until_ended, tap }
 import ./journey { MemoryRange }
+import ./mood { Mood }
 import ./tools
 import ./world { World }
 

@@ -1,10 +1,16 @@
 // Whether a load is getting any nearer home, while the viewer changes the way there. Only a tick
 // changes this, so it never hears of a stroke that's undone before any time has passed.
+import ../rules/roster { Ticks }
 import ../rules/yard { Obstacle }
 import ./field
+import ./ticks { ticks_a_second }
 
 // A crew makes progress when it betters its record by this many millimeters.
 const step_of_progress = 12
+
+// Progress that comes after a long time without any is a discovery, and the crew is then elated.
+const long_stall = 7 * ticks_a_second
+const elation_length = 2 * ticks_a_second
 
 // The walk home that a crew has to better, among these obstacles. `shifted` is the walk at its last
 // progress, plus each detour and less each short cut since, so only travel brings the load nearer
@@ -20,8 +26,12 @@ fn Record.is_bettered_by(self, walk: F32) -> Bool {
   walk < max(@shifted, @shortest) - step_of_progress
 }
 
-// There's a record for each layout since the last progress, and the newest is last.
 pub type Progress {
+  // How long the crew has gone without progress, and how much longer it will be elated.
+  pub readonly stalled: Ticks = 0,
+  elation: Ticks = 0,
+
+  // There's a record for each layout since the last progress, and the newest is last.
   records: List<Record> = [],
   last_walk: F32 = field.no_way,
   has_new_layout: Bool = false,
@@ -29,9 +39,20 @@ pub type Progress {
 
 pub fn Progress.new() -> Progress { Progress {} }
 
-// One tick has passed. `walk_home` is none if there's no way. Returns whether the crew has made
-// progress.
-pub fn Progress.follow(edit self, walk_home: F32?, obstacles: Frozen<List<Obstacle>>) -> Bool {
+pub fn Progress.is_elated(self) -> Bool { @elation > 0 }
+
+// One tick has passed. `walk_home` is none if there's no way.
+pub fn Progress.follow(edit self, walk_home: F32?, obstacles: Frozen<List<Obstacle>>) {
+  @elation = max(@elation - 1, 0)
+  @stalled += 1
+  if @measure(walk_home, obstacles) {
+    if @stalled > long_stall { @elation = elation_length }
+    @stalled = 0
+  }
+}
+
+// Brings the records up to date, and returns whether the crew has made progress.
+fn Progress.measure(edit self, walk_home: F32?, obstacles: Frozen<List<Obstacle>>) -> Bool {
   // Neither a change to the walls and pebbles nor travel with no way home is ever progress.
   claim if old @records.last() is some(newest) and newest.obstacles != obstacles { not result }
   claim if walk_home is none { not result }

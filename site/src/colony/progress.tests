@@ -5,10 +5,10 @@ import ../bakery/recipes { Recipe }
 import ../bakery/shape { Pose, Shape }
 import ../testing/twins { twin_of_chosen }
 import ./dice { Dice }
-import ./haul { Mood }
 import ./helpers {
   drag, draw_square, lay_wall_across, run, run_until_ended, seat_twenty, tap, use_tool,
 }
+import ./mood { Mood }
 import ./ticks
 import ./tools { Tool, undo }
 import ./world { World }
@@ -45,7 +45,7 @@ fn world_with_a_crew(cracker: Shape = Recipe.round.bake()) -> World {
 fn carry_by(edit world: World, step: Vec2) {
   center = world.yard.loads[0].pose.center + step
   expect world.yard.carry(0, Pose { center }, world.roster)
-  world.hauls[0].review(
+  world.hauls[0].step(
     world.yard.loads[0],
     world.roster,
     world.home.walk_from(center),
@@ -124,7 +124,7 @@ test "strokes that are undone leave a crew that got no nearer meanwhile just as 
   }
 
   while world.history.changes.size > 1 { undo(edit world) }
-  if does_time_pass and world.hauls[0].stalled < 8 * 60 { return }
+  if does_time_pass and world.hauls[0].progress.stalled < 8 * 60 { return }
   expect place_of_discovery(world) == wanted
 }
 

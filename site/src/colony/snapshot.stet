@@ -5,7 +5,7 @@ import ../rules/clearance
 import ../rules/roster { Hold, Roster, Ticks }
 import ../rules/yard { Obstacle, Yard, rim_at }
 import ./ant { Ant }
-import ./haul { Mood }
+import ./mood { Mood }
 
 // As much of an ant as it takes to draw it.
 pub data Glimpse {

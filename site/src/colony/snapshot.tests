@@ -6,8 +6,8 @@ test "a snapshot has one load's own carriers, and keeps the obstacles that it wa
   (load, standing) = (copy world.yard.loads[1], world.yard.obstacles.size)
   (taken, haul) = (world.snapshot(1), copy world.hauls[1])
   expect taken.carriers.map(ant => ant.at) == world.crew_of(1).map(id => world.ants[id].at)
-  expect taken.carriers.count(ant => ant.way_home is not none) == haul.leaders
-  expect 0 < haul.leaders < haul.crew and taken.mood == haul.mood
+  expect taken.carriers.count(ant => ant.way_home is not none) == haul.crew.leaders
+  expect 0 < haul.crew.leaders < haul.crew.size and taken.mood == haul.mood
 
   tap(edit world, :erase, 75, 137)
   world.step()

@@ -78,7 +78,8 @@ test "rubbing out nothing makes no difference to a crew that's stuck" {
     world.step()
     twin.step()
     for id, haul in twin.hauls {
-      expect world.hauls[id].mood == haul.mood and world.hauls[id].stalled == haul.stalled
+      expect world.hauls[id].mood == haul.mood
+      expect world.hauls[id].progress.stalled == haul.progress.stalled
     }
   }
 }

@@ -1,7 +1,7 @@
 // The outlines that a load leaves behind it, each with the mood that its crew was in.
 import ../bakery/shape { Pose, Shape }
 import ../rules/roster { Ticks }
-import ./haul { Mood }
+import ./mood { Mood }
 import ./ticks { ticks_a_second }
 
 pub const mark_lifetime = 50 * ticks_a_second

@@ -2,8 +2,8 @@
 import shading { Vec2, vec2 }
 import ../bakery/shape { Pose }
 import ../rules/yard { Obstacle }
-import ./haul { Mood }
 import ./helpers { drag, draw_square, lay_wall_across, tap }
+import ./mood { Mood }
 import ./random_viewer { Drag, Ground }
 import ./tools
 import ./world { World }

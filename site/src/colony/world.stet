@@ -8,6 +8,7 @@ import ./carrying
 import ./dice { Dice }
 import ./dropping
 import ./eating { Meal }
+import ./fall
 import ./field { Field, Goal }
 import ./foraging
 import ./haul { Haul }
@@ -109,14 +110,22 @@ pub fn World.step(edit self) {
   foraging.step(edit self)
   carrying.step(edit self)
   @roster.fade_memories()
-  @keep_records()
+  @step_hauls()
+  @record_loads()
   eating.step(edit self)
 }
 
-// A trail outlasts its load.
-fn World.keep_records(edit self) {
+// Eating goes by the hauls later in this tick, and foraging does in the next.
+fn World.step_hauls(edit self) {
+  for load in @yard.loads {
+    @hauls[load.id].step(load, @roster, @home.walk_from(load.pose.center), @yard.obstacles)
+  }
+}
+
+// The chalk and the journeys are only for the viewer, and no ant goes by them. A trail outlasts its
+// load.
+fn World.record_loads(edit self) {
   for which, load in @yard.loads {
-    @hauls[load.id].review(load, @roster, @home.walk_from(load.pose.center), @yard.obstacles)
     mark = Mark { pose: load.pose, mood: @hauls[load.id].mood, made: @tick }
     @trails.get_or_insert(load.id, Trail { shape: load.shape }).follow(mark)
     @logbook.under_way[journey.number_of(load.id)].follow(
@@ -174,6 +183,11 @@ pub fn World.remove_load(edit self, which: Size, outcome: Outcome) {
   @logbook.end(journey.number_of(@yard.loads[which].id), outcome, @snapshot(which))
   for carrier in @crew_of(@yard.loads[which].id) { carrying.let_go(edit self, carrier) }
   _ = @hauls.swap_remove(@yard.remove_load(which).id)
+}
+
+// Ends every fall at once.
+pub fn World.land_crackers(edit self) {
+  for _, edit haul in @hauls { haul.fall = fall.landed }
 }
 
 pub fn World.snapshot(self, which: Size) -> Snapshot {

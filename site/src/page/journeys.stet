@@ -2,8 +2,8 @@
 import fields
 import icons { Icon }
 import extra/data_table { Query, column }
-import ../colony/haul { Mood }
 import ../colony/journey { Journey, MemoryRange, Origin, Outcome }
+import ../colony/mood { Mood }
 import ../colony/ticks { in_seconds }
 import ./session
 

@@ -1,5 +1,5 @@
 // What the colors of the chalk mean.
-import ../colony/haul { Mood }
+import ../colony/mood { Mood }
 
 pub view Legend() {
   <ul class="legend" aria-label="Chalk colors">

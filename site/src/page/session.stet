@@ -87,9 +87,7 @@ pub fn try_again(number: Int) {
 
 // While time stands still, a new cracker would otherwise hang unseen in the air.
 fn land_crackers_if_paused() {
-  if @is_paused {
-    for _, edit haul in @current.hauls { haul.falling = 0 }
-  }
+  if @is_paused { @current.land_crackers() }
 }
 
 table explain(refusal: Refusal) -> Str {

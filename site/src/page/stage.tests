@@ -2,7 +2,7 @@
 import shading { Vec2 }
 import test_tabs { BrowserTab, css, open_tab, role, wait }
 import ../bakery/outline
-import ../colony/haul { Mood }
+import ../colony/mood { Mood }
 import ../colony/world { World }
 import ../testing/driving { draw_square, open_page, open_paused_on_bare_slab, row_times }
 import ../testing/looking {

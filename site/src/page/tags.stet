@@ -1,7 +1,8 @@
 // A small label over each cracker that's too heavy for its crew, and over the one that's pointed
 // at.
 import shading { Vec2, vec2 }
-import ../colony/haul { Haul, Mood }
+import ../colony/haul { Haul }
+import ../colony/mood { Mood }
 import ../rules/roster { LoadId }
 import ../rules/yard { Load }
 import ./hand
@@ -45,9 +46,9 @@ fn text_for(load: Load, haul: Haul) -> Text? {
   is_pointed_at =
     hand.hovering is some(at) and (at - load.pose.center).length() < load.shape.reach + 4
   if haul.mood == :waiting {
-    "needs {(load.shape.quorum - haul.crew).with_noun("more ant")}"
+    "needs {(load.shape.quorum - haul.crew.size).with_noun("more ant")}"
   } else if is_pointed_at {
-    "{haul.crew} ants, {legend.describe(haul.mood)}"
+    "{haul.crew.size} ants, {legend.describe(haul.mood)}"
   } else {
     none
   }

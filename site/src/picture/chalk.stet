@@ -4,7 +4,7 @@ import gpu
 import graphics { RenderPass }
 import shading { Rgb, Rgba, Vec2, exp, noise, smoothstep, srgb }
 import ../bakery/shape { Pose }
-import ../colony/haul { Mood }
+import ../colony/mood { Mood }
 import ../colony/slab
 import ../colony/trail { Trail, mark_lifetime }
 import ../rules/roster { Ticks }

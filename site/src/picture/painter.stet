@@ -4,7 +4,6 @@ import graphics { RenderPass }
 import shading { Camera2d, black, saturate }
 import ../bakery/shape { Shape }
 import ../colony/eating { meal_length }
-import ../colony/haul { fall_length }
 import ../colony/journey
 import ../colony/replay { Replay }
 import ../colony/snapshot { Glimpse }
@@ -100,8 +99,7 @@ fn Painter.draw_crackers(self, edit pass: RenderPass, world: World, lens: Lens) 
 
   for load in world.yard.loads {
     haul = world.hauls[load.id]
-    fallen = 1 - F32(haul.falling) / fall_length
-    cracker = Cracker { flavor: haul.flavor, pose: load.pose, height: 1 - fallen * fallen }
+    cracker = Cracker { flavor: haul.flavor, pose: load.pose, height: haul.fall.height() }
     crackers.draw(edit pass, cracker, @stencils[load.id], lens)
   }
 }
