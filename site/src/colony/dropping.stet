@@ -12,19 +12,13 @@ import ./slab
 import ./world { World }
 
 // Lands a cracker on the nearest spot that has room for it, which is sought along a spiral.
-pub fn drop_near(
-  edit world: World,
-  cracker: Shape,
-  aim: Pose,
-  origin: Origin = :fresh,
-  flavor: Int? = none,
-) -> LoadId? {
+pub fn drop_near(edit world: World, cracker: Shape, aim: Pose, origin: Origin = :fresh) -> LoadId? {
   shared = Frozen.of(cracker)
   for k in 0..500 {
     pose = Pose { ..aim, center: aim.center + direction(F32(k) * 2.4) * (sqrt(F32(k)) * 3) }
     if world.yard.loads.any(load => would_crowd(cracker, pose, load)) { continue }
     if is_across_a_wall(aim.center, pose.center, world.yard.obstacles) { continue }
-    if world.add_load(shared, pose, origin: origin, flavor: flavor) is some(id) { return id }
+    if world.add_load(shared, pose, origin: origin) is some(id) { return id }
   }
 
   none

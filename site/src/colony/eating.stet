@@ -4,7 +4,6 @@ import ../bakery/halves { halves }
 import ../bakery/shape { Pose }
 import ../rules/roster { Ticks }
 import ../rules/yard { Load, Obstacle }
-import ./fall
 import ./journey { Outcome }
 import ./slab
 import ./ticks { ticks_a_second }
@@ -76,12 +75,10 @@ fn gnaw_in_two(edit world: World, which: Size) -> Bool {
     if trial.drop(piece, pose) is none { return false }
   }
 
-  flavor = world.hauls[load.id].flavor
   world.remove_load(which, :gnawed)
   for (piece, pose) in pieces {
-    id = world.add_load(piece, pose, origin: :half_of(journey.number_of(load.id)), flavor: flavor)
+    _ = world.add_load(piece, pose, origin: :half_of(journey.number_of(load.id)))
       else panic("the yard said that it had room")
-    world.hauls[id].fall = fall.landed
   }
 
   true

@@ -114,6 +114,7 @@ test "a large cracker that's pressed against the end of a wall is gnawed in two,
 
   give_up(edit world)
   expect world.yard.loads.size == 2 and world.meals.is_empty()
+  expect world.hauls.all((_, half) => half.fall.is_over())
 }
 
 // The yard may refuse a few of the posts, such as those in a crevice.

@@ -18,8 +18,8 @@ pub data Haul {
   mood: Mood = :waiting,
 }
 
-pub fn Haul.new(load: Load) -> Haul {
-  Haul { flavor: load.id, fall: fall.from_overhead, crew: Crew(load.shape.handles.size) }
+pub fn Haul.new(load: Load, flavor: Int, fall: Fall) -> Haul {
+  Haul { flavor, fall, crew: Crew(load.shape.handles.size) }
 }
 
 // One tick passes. Free ants go by the fall and the crew, for the scent and for a grip to take.

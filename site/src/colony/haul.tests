@@ -10,7 +10,7 @@ test "a crew waits, is led, gets lost, argues, and then makes a discovery" {
   var solids = yard.Yard(), carriers = Roster(20)
   _ = solids.drop(Frozen.of(Recipe.square.bake()), Pose { center: vec2(50, 50) })
   load = solids.loads[0]
-  var haul = Haul(load)
+  var haul = Haul(load, 0, fall.landed)
   haul.step(load, carriers, 200, solids.obstacles)
   expect haul.mood == :waiting and not haul.crew.has_found_load
 
@@ -37,7 +37,7 @@ test "progress is a discovery only after seven seconds without any, and then for
   _ = solids.drop(Frozen.of(Recipe.square.bake()), Pose { center: vec2(50, 50) })
   seat_twenty(edit carriers)
   load = solids.loads[0]
-  var haul = Haul(load), green_ticks = 0
+  var haul = Haul(load, 0, fall.landed), green_ticks = 0
 
   (stall, wanted) = each((7 * 60, 0), (7 * 60 + 1, 2 * 60))
   for _ in 0..stall { haul.step(load, carriers, 200, solids.obstacles) }

@@ -138,14 +138,8 @@ pub fn try_again(edit world: World, number: Int) {
 
   if world.yard.loads.size >= most_crackers { fail Refusal.too_many_crackers }
   earlier = world.logbook.find(number) else panic("only a journey that's listed can be tried again")
-  (first, flavor) = (copy earlier.first(), earlier.flavor)
-  landed = dropping.drop_near(
-    edit world,
-    first.shape,
-    first.pose,
-    origin: :again_of(number),
-    flavor: flavor,
-  )
+  first = copy earlier.first()
+  landed = dropping.drop_near(edit world, first.shape, first.pose, origin: :again_of(number))
   if landed is none { fail Refusal.no_room }
 }
 

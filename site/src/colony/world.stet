@@ -163,20 +163,29 @@ fn World.dig_out_ants(edit self, room_before: Field) {
   }
 }
 
-// A cracker has a flavor of its own, unless it's given another's.
+// A half is already lying on the slab, and any other cracker falls.
 pub fn World.add_load(
   edit self,
   shape: Frozen<Shape>,
   pose: Pose,
   origin: Origin = :fresh,
-  flavor: Int? = none,
 ) -> LoadId? {
   id = try @yard.drop(shape, pose)
   (which, number) = (@yard.loads.size - 1, journey.number_of(id))
-  @hauls[id] = Haul(@yard.loads[which])
-  if flavor is some(given) { @hauls[id].flavor = given }
-  @logbook.under_way[number] = Journey(number, origin, @hauls[id].flavor, @snapshot(which))
+  flavor = @inherited_flavor(origin) else id
+  descent = if origin is :half_of(_) { fall.landed } else { fall.from_overhead }
+  @hauls[id] = Haul(@yard.loads[which], flavor, descent)
+  @logbook.under_way[number] = Journey(number, origin, flavor, @snapshot(which))
   id
+}
+
+// A half or a second try looks like the cracker that it came from. A fresh one has its own flavor.
+fn World.inherited_flavor(self, origin: Origin) -> Int? {
+  match origin {
+    :fresh => none
+    :half_of(number) | :again_of(number) =>
+      @logbook.find(number)?.flavor else panic("it came from a journey that's listed")
+  }
 }
 
 pub fn World.remove_load(edit self, which: Size, outcome: Outcome) {
