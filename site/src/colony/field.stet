@@ -15,8 +15,9 @@ const plenty_of_room = 6
 // An ant keeps its waist this far from any obstacle, so it doesn't fit where there's less room.
 pub const room_for_an_ant = 0.8
 
-// It's the length of a walk that can't be made.
-pub const no_way = 10_000
+// A field of walks needs a number even where no walk can be made, and this one loses to any real
+// walk. It stays in this file. To other code, no way is none or false.
+const no_way = 10_000
 
 pub type Field { values: List<F32> }
 
@@ -159,9 +160,14 @@ pub fn Field.walk_from(self, place: Vec2) -> F32? {
   if corners.all(corner => @values[corner] < no_way) { @at(place) } else { none }
 }
 
+// Whether an ant here can reach a goal. This is more lenient than `walk_from`, since ants brush
+// against obstacles. There, a length is blended with the `no_way` inside the obstacle, and it stays
+// under half of that while the place is mostly on the open side.
+pub fn Field.has_way_from(self, place: Vec2) -> Bool { @at(place) < no_way / 2 }
+
 // The direction of a spot that's a little way along the shortest walk, or none if there's no walk.
 pub fn Field.bearing(self, from: Vec2) -> Vec2? {
   var at = from
   for _ in 0..20 { at -= @uphill(at) * 1.5 }
-  if @at(at) < no_way / 2 { (at - from).normalize() } else { none }
+  if @has_way_from(at) { (at - from).normalize() } else { none }
 }

@@ -59,7 +59,7 @@ pub fn scent_of_food(world: World) -> Field {
 fn change_errand(edit world: World, id: AntId) {
   edit ant = world.ants[id]
   edit dice = world.dice
-  smells_food = world.food.at(ant.at) < field.no_way / 2
+  smells_food = world.food.has_way_from(ant.at)
   if ant.errand != :indoors and dice.chance(0.25) {
     ant.begin(:homing, 40)
   } else if ant.errand != :answering and smells_food and dice.chance(0.7) {

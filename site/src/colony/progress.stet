@@ -2,11 +2,15 @@
 // changes this, so it never hears of a stroke that's undone before any time has passed.
 import ../rules/roster { Ticks }
 import ../rules/yard { Obstacle }
-import ./field
 import ./ticks { ticks_a_second }
 
 // A crew makes progress when it betters its record by this many millimeters.
 const step_of_progress = 12
+
+// Until its first walk home is measured, a load counts as being this many millimeters away. So that
+// walk betters its record. Or if a stroke has opened the way, that's a short cut like any other,
+// and shifts the record from here down to the walk.
+const far_off = 10_000
 
 // Progress that comes after a long time without any is a discovery, and the crew is then elated.
 const long_stall = 7 * ticks_a_second
@@ -16,11 +20,7 @@ const elation_length = 2 * ticks_a_second
 // progress, plus each detour and less each short cut since, so only travel brings the load nearer
 // to that. But a crew that has strayed needn't make up for it if a short cut has given it its
 // `shortest` walk yet.
-data Record {
-  obstacles: Frozen<List<Obstacle>>,
-  shifted: F32 = field.no_way,
-  shortest: F32 = field.no_way,
-}
+data Record { obstacles: Frozen<List<Obstacle>>, shifted: F32 = far_off, shortest: F32 = far_off }
 
 fn Record.is_bettered_by(self, walk: F32) -> Bool {
   walk < max(@shifted, @shortest) - step_of_progress
@@ -33,7 +33,7 @@ pub type Progress {
 
   // There's a record for each layout since the last progress, and the newest is last.
   records: List<Record> = [],
-  last_walk: F32 = field.no_way,
+  last_walk: F32 = far_off,
   has_new_layout: Bool = false,
 }
 
