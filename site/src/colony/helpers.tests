@@ -3,7 +3,8 @@
 // millimeters.
 import shading { Vec2, vec2 }
 import ../rules/roster { Grip, Roster, Ticks }
-import ./tools { Stroke, Tool }
+import ./stroke { Stroke, Tool }
+import ./tools
 import ./world { World }
 
 // ## Strokes

@@ -1,6 +1,6 @@
 // The viewer's latest strokes that changed a wall or a pebble, and that haven't been undone.
 import ../rules/yard { Obstacle }
-import ./tools { Tool }
+import ./stroke { Tool }
 
 const most_changes = 20
 

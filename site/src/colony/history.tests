@@ -3,8 +3,9 @@ import shading { vec2 }
 import ../rules/yard { Load }
 import ./helpers { drag, draw_square, lay_wall_across, run, run_until_ended, tap, use_tool }
 import ./random_viewer { Drag, Ground }
+import ./refusal { Refusal }
 import ./slab
-import ./tools { Refusal, undo }
+import ./tools { undo }
 import ./world { World }
 
 fn tools_to_undo(world: World) -> List<Tool> { world.history.changes.map(change => change.tool) }

@@ -2,6 +2,7 @@ import shading { vec2 }
 import ./helpers { draw_square, lay_wall_across, run, run_until_ended, tap }
 import ./journey { MemoryRange }
 import ./mood { Mood }
+import ./refusal { Refusal }
 import ./tools
 import ./world { World }
 
@@ -125,7 +126,7 @@ test "a cracker that's tried again lands clear of a pebble, and makes no row if 
     draw_square(edit world, F32(20 + k % 5 * 35), F32(30 + k / 5 * 60))
   }
 
-  expect tools.try_again(edit world, 1) fails tools.Refusal.too_many_crackers
+  expect tools.try_again(edit world, 1) fails Refusal.too_many_crackers
   expect world.logbook.newest_first().size == 17
 }
 
@@ -134,6 +135,6 @@ test "a cracker that's tried again is refused if it has no room" {
   draw_square(edit world, 100, 95)
   tap(edit world, :erase, 100, 95)
   for x in [F32(88), 112] { lay_wall_across(edit world, x) }
-  expect tools.try_again(edit world, 1) fails tools.Refusal.no_room
+  expect tools.try_again(edit world, 1) fails Refusal.no_room
   expect world.logbook.newest_first() == [1] and world.yard.loads.is_empty()
 }

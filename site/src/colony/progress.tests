@@ -9,8 +9,9 @@ import ./helpers {
   drag, draw_square, lay_wall_across, run, run_until_ended, seat_twenty, tap, use_tool,
 }
 import ./mood { Mood }
+import ./stroke { Tool }
 import ./ticks
-import ./tools { Tool, undo }
+import ./tools { undo }
 import ./world { World }
 
 test "a door or an erasing that's undone at once changes no journey" {

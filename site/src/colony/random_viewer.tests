@@ -2,7 +2,7 @@
 // the strokes fall on, and what else its viewer may do. Places are in millimeters.
 import shading { Vec2, vec2 }
 import ./helpers { use_tool }
-import ./tools { Tool }
+import ./stroke { Tool }
 import ./world { World }
 
 // It stands for one of a ground's places.

@@ -43,6 +43,11 @@ pub fn distance_to(disc: Disc, at: Vec2) -> F32 {
 // This is negative off the slab.
 pub fn distance_to_edge(at: Vec2) -> F32 { min(min(at.x, size.x - at.x), min(at.y, size.y - at.y)) }
 
+// A disc may overhang the slab's edge, so that a wall can close it off, but not touch the mound.
+pub fn is_building_land(disc: Disc) -> Bool {
+  distance_to(disc, nest) > mound_radius and distance_to_edge(disc.center.in_mm()) > -2
+}
+
 pub fn has(at: Vec2) -> Bool { 0 <= at.x <= size.x and 0 <= at.y <= size.y }
 
 pub fn nearest_place(at: Vec2) -> Vec2 {

@@ -1,5 +1,8 @@
-import shading { direction, vec2 }
+import shading { Vec2, direction, vec2 }
+import ../rules/clearance { Disc }
+import ../rules/yard { Obstacle }
 import ./helpers { drag, draw_square, expect_openings, lay_wall_across, tap, use_tool }
+import ./stroke { Tool }
 
 test "a wall cuts off the way home, and a door opens it again" {
   var world = World(:bare, 1)

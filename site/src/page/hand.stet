@@ -2,7 +2,7 @@
 // mouse button moves the view instead, and so does any drag in a replay.
 import shading { Vec2, vec2 }
 import extra/gestures { Motion }
-import ../colony/tools { Stroke, Tool }
+import ../colony/stroke { Stroke, Tool }
 import ./session
 import ./viewport { Viewport }
 

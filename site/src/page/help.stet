@@ -2,7 +2,7 @@
 import icons { Icon }
 import widgets/dialog
 import widgets/shortcuts { Command }
-import ../colony/tools { Tool }
+import ../colony/stroke { Tool }
 import ./hand
 import ./journeys
 import ./session

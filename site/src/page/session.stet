@@ -1,10 +1,12 @@
 // The world that the page is showing, and any replay. They're kept apart from the GPU, so they
 // outlast losing that.
 import widgets/toasts
+import ../colony/refusal { Refusal }
 import ../colony/replay { Replay }
 import ../colony/scenes { Scene }
+import ../colony/stroke { Stroke, Tool }
 import ../colony/ticks { tick_seconds }
-import ../colony/tools { Refusal, Stroke, Tool }
+import ../colony/tools
 import ../colony/world { World }
 
 pub const first_seed = 3

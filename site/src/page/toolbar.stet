@@ -1,6 +1,6 @@
 // The row of tools, Undo, and a line on how to use the one that's in hand.
 import icons { Icon }
-import ../colony/tools { Tool }
+import ../colony/stroke { Tool }
 import ./hand
 import ./session
 

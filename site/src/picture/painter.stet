@@ -7,8 +7,8 @@ import ../colony/eating { meal_length }
 import ../colony/journey
 import ../colony/replay { Replay }
 import ../colony/snapshot { Glimpse }
+import ../colony/stroke { Stroke }
 import ../colony/ticks { tick_seconds }
-import ../colony/tools { Stroke }
 import ../colony/world { World }
 import ../rules/roster { LoadId }
 import ./ants

@@ -3,18 +3,21 @@ import gpu
 import graphics { RenderPass }
 import shading { Quad, Rgba, Vec2, srgb }
 import ../bakery/outline
+import ../colony/doors
+import ../colony/eraser
+import ../colony/pebbles
 import ../colony/slab
-import ../colony/tools { Circle, Stroke, eraser_radius }
+import ../colony/stroke { Circle, Stroke }
 import ./light { Lens }
 
 pub fn draw(edit pass: RenderPass, stroke: Stroke, lens: Lens) {
   match stroke.tool {
     :cracker => dab(edit pass, along(stroke.path, 2.5), srgb(0xfbe9c0).opaque(), lens)
     :wall => dab(edit pass, along(stroke.path, slab.wall_radius), srgb(0xc46a48).opaque(), lens)
-    :door => dab(edit pass, [stroke.doorway()], srgb(0x6dffb4).with_alpha(0.35), lens)
-    :pebble => dab(edit pass, [stroke.pebble()], srgb(0xd9d0c0).with_alpha(0.6), lens)
+    :door => dab(edit pass, [doors.circle_of(stroke)], srgb(0x6dffb4).with_alpha(0.35), lens)
+    :pebble => dab(edit pass, [pebbles.circle_of(stroke)], srgb(0xd9d0c0).with_alpha(0.6), lens)
     :erase =>
-      dab(edit pass, along(stroke.path, eraser_radius), srgb(0xff8fb0).with_alpha(0.04), lens)
+      dab(edit pass, along(stroke.path, eraser.radius), srgb(0xff8fb0).with_alpha(0.04), lens)
   }
 }
 
