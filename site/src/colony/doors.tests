@@ -4,7 +4,7 @@ import ../rules/clearance { Disc }
 import ../rules/yard { Obstacle }
 import ./dice { Dice }
 import ./helpers { drag, expect_openings, lay_wall_across, openings_at, tap, use_tool }
-import ./tools { undo }
+import ./undoing { undo }
 import ./world { World }
 
 test "a door that's dragged across a doorway widens it by the stretch that was dragged over" {

@@ -1,9 +1,9 @@
 import shading { vec2 }
+import ./crackers
 import ./helpers { draw_square, lay_wall_across, run, run_until_ended, tap }
 import ./journey { MemoryRange }
 import ./mood { Mood }
 import ./refusal { Refusal }
-import ./tools
 import ./world { World }
 
 fn journey_of(world: World, number: Int) -> Journey {
@@ -90,7 +90,7 @@ test "a journey that's tried again meets today's walls and today's memory" {
   run_until_ended(edit world, 1)
   lay_wall_across(edit world, 255)
   world.memory_seconds = 5
-  tools.try_again(edit world, 1)
+  crackers.try_again(edit world, 1)
   run_until_ended(edit world, 2)
 
   (earlier, again) = (journey_of(world, 1), journey_of(world, 2))
@@ -104,7 +104,7 @@ test "a cracker that fell by itself is tried again with its own shape, size, pla
   var world = World.under_way(:piano, 5)
   earlier = journey_of(world, 1)
   expect earlier.first().pose.facing != vec2(1, 0)
-  tools.try_again(edit world, 1)
+  crackers.try_again(edit world, 1)
 
   load = world.yard.loads[1]
   expect load.shape == world.yard.loads[0].shape and load.pose == earlier.first().pose
@@ -117,7 +117,7 @@ test "a cracker that's tried again lands clear of a pebble, and makes no row if 
   draw_square(edit world, 230, 95)
   tap(edit world, :erase, 230, 95)
   tap(edit world, :pebble, 230, 95)
-  tools.try_again(edit world, 1)
+  crackers.try_again(edit world, 1)
   load = copy world.yard.loads[0]
   expect 15 < (load.pose.center - vec2(230, 95)).length() < 30
   expect not load.covers(vec2(230, 95)) and journey_of(world, 2).first().pose == load.pose
@@ -126,7 +126,7 @@ test "a cracker that's tried again lands clear of a pebble, and makes no row if 
     draw_square(edit world, F32(20 + k % 5 * 35), F32(30 + k / 5 * 60))
   }
 
-  expect tools.try_again(edit world, 1) fails Refusal.too_many_crackers
+  expect crackers.try_again(edit world, 1) fails Refusal.too_many_crackers
   expect world.logbook.newest_first().size == 17
 }
 
@@ -135,6 +135,6 @@ test "a cracker that's tried again is refused if it has no room" {
   draw_square(edit world, 100, 95)
   tap(edit world, :erase, 100, 95)
   for x in [F32(88), 112] { lay_wall_across(edit world, x) }
-  expect tools.try_again(edit world, 1) fails Refusal.no_room
+  expect crackers.try_again(edit world, 1) fails Refusal.no_room
   expect world.logbook.newest_first() == [1] and world.yard.loads.is_empty()
 }

@@ -7,11 +7,12 @@ import ../bakery/shape { Pose }
 import ../rules/roster { Grip }
 import ../rules/yard { Load }
 import ./carrying
+import ./crackers
 import ./dice { Dice }
 import ./helpers { drag, lay_wall_across, tap, use_tool }
 import ./random_viewer { Ground, Scrawl }
 import ./scenes { Scene }
-import ./tools
+import ./undoing
 import ./world { World }
 
 // Runs for some seconds. Moves and memories are checked at each tick, and the rest once a second.
@@ -102,7 +103,7 @@ test "the rules hold whatever the viewer draws, and then undoes" (scrawls: Scraw
   }
 
   for _ in 0..world.history.changes.size {
-    tools.undo(edit world) catch :cracker_in_the_way {}
+    undoing.undo(edit world) catch :cracker_in_the_way {}
     expect_ants_on_open_ground(world)
     run_checked(edit world, 1)
   }
@@ -121,7 +122,7 @@ test "the rules hold while an erased wall keeps coming back among crews and ants
     }
 
     run_checked(edit world, 1)
-    tools.undo(edit world) catch :cracker_in_the_way { refusals += 1 }
+    undoing.undo(edit world) catch :cracker_in_the_way { refusals += 1 }
     expect_ants_on_open_ground(world)
     run_checked(edit world, 1)
   }
@@ -149,7 +150,7 @@ test "crackers that are tried again keep the rules, even where a wall now stands
   spots = [1, 2].filter_map(number => world.logbook.find(number)?.first().pose.center)
   use_tool(edit world, :wall, spots)
   for number in [1, 2, 3, 4, 5, 1, 6] {
-    tools.try_again(edit world, number)
+    crackers.try_again(edit world, number)
     run_checked(edit world, 3)
   }
 

@@ -10,8 +10,7 @@ import ./helpers {
 }
 import ./mood { Mood }
 import ./stroke { Tool }
-import ./ticks
-import ./tools { undo }
+import ./undoing { undo }
 import ./world { World }
 
 test "a door or an erasing that's undone at once changes no journey" {

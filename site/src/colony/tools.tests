@@ -2,7 +2,9 @@ import shading { Vec2, direction, vec2 }
 import ../rules/clearance { Disc }
 import ../rules/yard { Obstacle }
 import ./helpers { drag, draw_square, expect_openings, lay_wall_across, tap, use_tool }
+import ./refusal { Refusal }
 import ./stroke { Tool }
+import ./undoing { undo }
 
 test "a wall cuts off the way home, and a door opens it again" {
   var world = World(:bare, 1)

@@ -5,7 +5,7 @@ import ../rules/yard { Obstacle }
 import ./helpers { drag, draw_square, lay_wall_across, tap }
 import ./mood { Mood }
 import ./random_viewer { Drag, Ground }
-import ./tools
+import ./undoing
 import ./world { World }
 
 // `carriers` has each one's place and the ticks of memory that it has left.
@@ -101,7 +101,7 @@ test "whatever the viewer does, each moment of a replay is one that really was" 
       :erase_one(which) => if world.yard.loads.get(which % 3)?.pose.center is some(at) {
         tap(edit world, :erase, at.x, at.y)
       }
-      :undo => tools.undo(edit world) catch :cracker_in_the_way {}
+      :undo => undoing.undo(edit world) catch :cracker_in_the_way {}
       :set_memory(halves) => world.memory_seconds = F32(halves % 21) / 2
       :let_pass(ticks) => for _ in 0..ticks % 101 {
         world.step()

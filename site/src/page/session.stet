@@ -1,12 +1,14 @@
 // The world that the page is showing, and any replay. They're kept apart from the GPU, so they
 // outlast losing that.
 import widgets/toasts
+import ../colony/crackers
 import ../colony/refusal { Refusal }
 import ../colony/replay { Replay }
 import ../colony/scenes { Scene }
 import ../colony/stroke { Stroke, Tool }
 import ../colony/ticks { tick_seconds }
 import ../colony/tools
+import ../colony/undoing
 import ../colony/world { World }
 
 pub const first_seed = 3
@@ -78,12 +80,12 @@ pub fn apply(stroke: Stroke) {
 
 pub fn undo() {
   if @is_watching { return }
-  tools.undo(edit @current) catch refusal { toasts.show(explain(refusal)) }
+  undoing.undo(edit @current) catch refusal { toasts.show(explain(refusal)) }
 }
 
 pub fn try_again(number: Int) {
   leave_replay()
-  tools.try_again(edit @current, number) catch refusal { toasts.show(explain(refusal)) }
+  crackers.try_again(edit @current, number) catch refusal { toasts.show(explain(refusal)) }
   land_crackers_if_paused()
 }
 

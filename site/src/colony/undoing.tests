@@ -1,12 +1,10 @@
 // These make strokes and undo them. Places are in millimeters.
 import shading { vec2 }
-import ../rules/yard { Load }
+import ../rules/yard { Load, Obstacle }
 import ./helpers { drag, draw_square, lay_wall_across, run, run_until_ended, tap, use_tool }
 import ./random_viewer { Drag, Ground }
-import ./refusal { Refusal }
 import ./slab
-import ./tools { undo }
-import ./world { World }
+import ./stroke { Tool }
 
 fn tools_to_undo(world: World) -> List<Tool> { world.history.changes.map(change => change.tool) }
 
