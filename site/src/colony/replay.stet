@@ -3,6 +3,7 @@
 import shading { Vec2 }
 import ../rules/roster { Ticks }
 import ./journey { Journey, snapshot_spacing }
+import ./pace { Pace }
 import ./snapshot { Snapshot }
 import ./ticks { tick_seconds, ticks_a_second }
 import ./trail { Trail }
@@ -13,8 +14,7 @@ pub type Replay {
   pub readonly journey: Journey,
   last: Frozen<Snapshot>,
   pub readonly shown: Size,
-  pub readonly is_paused: Bool = true,
-  pub readonly is_hurried: Bool = false,
+  pub readonly pace: Pace = Pace { is_paused: true },
   unspent: F64 = 0,
 }
   claim @shown <= @last_moment()
@@ -72,16 +72,14 @@ pub fn Replay.seek(edit self, moment: Size) {
 }
 
 // Play at the end starts it over.
-pub fn Replay.toggle_pause(edit self) {
-  if @is_paused and @age() == @journey.age { @seek(0) }
-  @is_paused = not @is_paused
+pub fn Replay.set_pace(edit self, pace: Pace) {
+  if @pace.is_paused and not pace.is_paused and @age() == @journey.age { @seek(0) }
+  @pace = pace
 }
-
-pub fn Replay.toggle_hurry(edit self) { @is_hurried = not @is_hurried }
 
 // It pauses when it comes to the end.
 pub fn Replay.advance(edit self, seconds: F64) {
-  if @is_paused { return }
+  if @pace.is_paused { return }
 
   @unspent += seconds
   while @shown < @last_moment() {
@@ -91,5 +89,5 @@ pub fn Replay.advance(edit self, seconds: F64) {
     @shown += 1
   }
 
-  @is_paused = true
+  @pace.is_paused = true
 }

@@ -2,6 +2,8 @@ import shading { Vec2, vec2 }
 import ./helpers { draw_square, lay_wall_across, run, run_until_ended, tap }
 import ./world { World }
 
+const playing = Pace { is_paused: false }
+
 fn watch(world: World, number: Int) -> Replay {
   world.replay_of(number) else panic("it isn't in the logbook")
 }
@@ -64,23 +66,23 @@ test "a replay opens paused at its end, plays from the start in the world's time
 
   var replay = watch(world, 1)
   replay.advance(1)
-  expect replay.is_paused and replay.age() == 63
+  expect replay.pace.is_paused and replay.age() == 63
 
-  replay.toggle_pause()
+  replay.set_pace(playing)
   var ages = [replay.age()] + List<Ticks>()
   for seconds in [0.19, 0.02, 0.5, 0.3, 0.03] {
     replay.advance(seconds)
     ages.push(replay.age())
   }
 
-  expect ages == [0, 0, 12, 36, 60, 60] and not replay.is_paused
+  expect ages == [0, 0, 12, 36, 60, 60] and not replay.pace.is_paused
   replay.advance(0.02)
-  expect replay.is_paused and replay.age() == 63
+  expect replay.pace.is_paused and replay.age() == 63
 
   // From anywhere else, Play goes on from there.
   replay.seek(2)
-  replay.toggle_pause()
-  expect replay.age() == 24 and not replay.is_paused
+  replay.set_pace(playing)
+  expect replay.age() == 24 and not replay.pace.is_paused
 }
 
 test "Play starts over from either of two moments that are both at the end" {
@@ -91,6 +93,6 @@ test "Play starts over from either of two moments that are both at the end" {
   var replay = watch(world, 1)
   replay.seek(each(5, 6))
   expect replay.age() == 60
-  replay.toggle_pause()
-  expect replay.age() == 0 and not replay.is_paused
+  replay.set_pace(playing)
+  expect replay.age() == 0 and not replay.pace.is_paused
 }

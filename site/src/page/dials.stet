@@ -4,7 +4,7 @@ import ./session
 
 pub view Dials() {
   live memory = F64(session.current.memory_seconds)
-  live pause_label: Text = if session.is_paused { "Play" } else { "Pause" }
+  live pause_label: Text = if session.pace.is_paused { "Play" } else { "Pause" }
 
   <label class="memory" data-tip="How long a newcomer remembers the way home">
     "Memory"
@@ -25,13 +25,13 @@ pub view Dials() {
     data-tip={@pause_label}
     on.click={session.toggle_pause()}
   >
-    <Icon name={if session.is_paused { icons.play } else { icons.pause }}/>
+    <Icon name={if session.pace.is_paused { icons.play } else { icons.pause }}/>
   </button>
   <button
     class="ghost icon"
     aria-label="Fast forward"
     data-tip="Fast forward"
-    aria-pressed={session.is_hurried}
+    aria-pressed={session.pace.is_hurried}
     on.click={session.toggle_hurry()}
   >
     <Icon name={icons.fast_forward}/>

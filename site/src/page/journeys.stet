@@ -59,7 +59,7 @@ view Rows() {
   // A full list that followed every frame would slow the world down. But it's up to date as soon as
   // a journey begins or ends, or the world stops.
   task refresh {
-    restart on @listed, session.is_paused, session.is_watching
+    restart on @listed, session.pace.is_paused, session.is_watching
 
     loop {
       @rows = all_rows()

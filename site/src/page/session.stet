@@ -2,6 +2,7 @@
 // outlast losing that.
 import widgets/toasts
 import ../colony/crackers
+import ../colony/pace { Pace }
 import ../colony/refusal { Refusal }
 import ../colony/replay { Replay }
 import ../colony/scenes { Scene }
@@ -16,14 +17,12 @@ pub const first_seed = 3
 // Each start has a seed of its own, so the pebbles fall differently.
 pub var seed = first_seed
 pub var current = World.under_way(:garden, first_seed)
-var is_world_paused = false
-var is_world_hurried = false
+var pace_of_world = Pace {}
 
 // While there's a replay, the world stands still, and Pause and Fast forward are the replay's.
 pub var replay: Replay? = none
 pub live is_watching = @replay is not none
-pub live is_paused = @replay?.is_paused else @is_world_paused
-pub live is_hurried = @replay?.is_hurried else @is_world_hurried
+pub live pace = @replay?.pace else @pace_of_world
 
 // The tool of the stroke that Undo would take back.
 pub live next_undo: Tool? = if @is_watching { none } else { @current.history.changes.last()?.tool }
@@ -32,10 +31,10 @@ pub live next_undo: Tool? = if @is_watching { none } else { @current.history.cha
 var unspent = tick_seconds / 4.0
 
 pub fn advance(seconds: F64) {
-  if @is_paused { return }
+  if @pace.is_paused { return }
 
   // A hidden tab gets no frames, so the gap is limited.
-  passed = min(seconds, 3 * tick_seconds) * if @is_hurried { 4 } else { 1 }
+  passed = min(seconds, 3 * tick_seconds) * @pace.speed()
   if edit @replay is some(watched) { return watched.advance(passed) }
 
   @unspent += passed
@@ -54,14 +53,12 @@ pub fn start(scene: Scene) {
 
 pub fn set_memory(seconds: F64) { @current.memory_seconds = F32(seconds) }
 
-pub fn toggle_pause() {
-  if edit @replay is some(watched) { return watched.toggle_pause() }
-  @is_world_paused = not @is_world_paused
-}
+pub fn toggle_pause() { set_pace(@pace.with_pause_toggled()) }
 
-pub fn toggle_hurry() {
-  if edit @replay is some(watched) { return watched.toggle_hurry() }
-  @is_world_hurried = not @is_world_hurried
+pub fn toggle_hurry() { set_pace(@pace.with_hurry_toggled()) }
+
+fn set_pace(wanted: Pace) {
+  if edit @replay is some(watched) { watched.set_pace(wanted) } else { @pace_of_world = wanted }
 }
 
 pub fn watch(number: Int) { @replay = @current.replay_of(number) }
@@ -91,7 +88,7 @@ pub fn try_again(number: Int) {
 
 // While time stands still, a new cracker would otherwise hang unseen in the air.
 fn land_crackers_if_paused() {
-  if @is_paused { @current.land_crackers() }
+  if @pace.is_paused { @current.land_crackers() }
 }
 
 table explain(refusal: Refusal) -> Str {
