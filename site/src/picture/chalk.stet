@@ -3,7 +3,7 @@
 import gpu
 import graphics { RenderPass }
 import shading { Rgb, Rgba, Vec2, exp, noise, smoothstep, srgb }
-import ../bakery/shape { Pose }
+import ../bakery/shape { Pose, Shape }
 import ../colony/mood { Mood }
 import ../colony/slab
 import ../colony/trail { Trail, mark_lifetime }
@@ -26,11 +26,18 @@ data Stamp { pose: Pose, color: Rgba }
 // `depth` is how far a place on the ribbon is inside the rim.
 data Dust { at: Vec2, depth: F32 }
 
+// A trail as it looks at one time.
+pub type Outlines { shape: Frozen<Shape>, stamps: List<Stamp> }
+
 // The chalk has faded until `now`, or not at all if that's none.
-pub fn draw(edit pass: RenderPass, trail: Trail, now: Ticks?, lens: Lens) {
-  points = trail.shape.points
+pub fn Outlines.new(trail: Trail, now: Ticks?) -> Outlines {
+  Outlines { shape: trail.shape, stamps: stamps_of(trail, now) }
+}
+
+pub fn draw(edit pass: RenderPass, outlines: Outlines, lens: Lens) {
+  points = outlines.shape.points
   rim = gpu.Buffer.of(List.filled_by(points.size + 1, k => shape.handle_at(points, k)))
-  stamps = gpu.Buffer.of(stamps_of(trail, now))
+  stamps = gpu.Buffer.of(outlines.stamps)
   camera = pass.camera
   pass.draw(
     :triangle_strip,
