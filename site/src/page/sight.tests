@@ -113,3 +113,23 @@ test "a drag with two fingers moves the picture, and lays no wall" {
   expect is_black(tab.color_at(css("canvas"), column - 300, row))
   expect tab.is_disabled("Undo") and tab.count(css(".toast")) == 0
 }
+
+test "the world's view comes back after one replay that's followed by another" {
+  set_time_limit(5m)
+  tab = open_page()
+  for button in ["Pause", "Journeys"] { tab.click(button) }
+  wait(50ms)
+  while tab.is_enabled("Zoom in") { tab.click("Zoom in") }
+  before = colors_about_the_middle(tab)
+
+  // Neither journey fits at the closest zoom.
+  for number in [1, 2] {
+    tab.click("Watch journey {number}")
+    wait(50ms)
+    expect tab.is_enabled("Zoom in")
+  }
+
+  tab.click("Back")
+  wait(50ms)
+  expect tab.is_disabled("Zoom in") and colors_about_the_middle(tab) == before
+}

@@ -8,6 +8,7 @@ import ../picture/painter { Painter }
 import ./hand
 import ./legend { Legend }
 import ./session
+import ./sight
 import ./tags { Tags }
 import ./viewport { closest_zoom }
 
@@ -38,11 +39,11 @@ task play {
     last_frame = now
 
     graphics.resize_to_display(canvas)
-    hand.fit_to(vec2(F32(canvas.client_width), F32(canvas.client_height)))
+    sight.fit_to(vec2(F32(canvas.client_width), F32(canvas.client_height)))
     if session.replay is some(replay) {
-      artist.draw_replay(canvas, replay, hand.sight.camera())
+      artist.draw_replay(canvas, replay, sight.current.camera())
     } else {
-      artist.draw(canvas, session.current, hand.sight.camera(), hand.stroke)
+      artist.draw(canvas, session.current, sight.current.camera(), hand.stroke)
     }
   }
 }
@@ -59,16 +60,16 @@ pub view Stage() {
       on.pointerup={hand.lift(event)}
       on.pointercancel={hand.cancel(event)}
       on.pointerleave={hand.leave()}
-      on.wheel.prevent={hand.turn_wheel(event)}
+      on.wheel.prevent={sight.turn_wheel(event)}
       on.contextmenu={event.prevent_default()}
-      on.keydown={hand.steer_by_key(event)}
+      on.keydown={sight.steer_by_key(event)}
     ></canvas>
     if @has_gpu == true and not session.is_watching { <Tags/> }
     <Legend/>
     <buttons.Buttons
-      can_zoom_in={hand.sight.zoom < closest_zoom}
-      can_zoom_out={hand.sight.zoom > 1}
-      on.zoom={hand.zoom_by(value)}
+      can_zoom_in={sight.current.zoom < closest_zoom}
+      can_zoom_out={sight.current.zoom > 1}
+      on.zoom={sight.zoom_by(value)}
     />
     if @has_gpu == false { <p role="alert">"This page needs a browser with WebGPU."</p> }
   </div>

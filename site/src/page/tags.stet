@@ -8,6 +8,7 @@ import ../rules/yard { Load }
 import ./hand
 import ./legend
 import ./session
+import ./sight
 import ./tag_places { Anchor, Place }
 
 data Tag { key id: LoadId, place: Place, mood: Mood, text: Text }
@@ -25,11 +26,11 @@ pub view Tags() {
 // A tag is kept readable for as long as its cracker's center is in view, and then leaves with it.
 fn all_tags() -> List<Tag> {
   var tags = List<Tag>()
-  window = whole_pixels(hand.sight.window)
+  window = whole_pixels(sight.current.window)
   for load in session.current.yard.loads {
     haul = session.current.hauls[load.id]
     text = text_for(load, haul) else continue
-    (x, y) = whole_pixels(hand.sight.pixel_of(load.pose.center))
+    (x, y) = whole_pixels(sight.current.pixel_of(load.pose.center))
     place = if 0 <= x <= window.0 and 0 <= y <= window.1 {
       tag_places.readable(anchor_of(load), text, window, tags.map(tag => tag.place))
     } else {
@@ -58,8 +59,8 @@ fn anchor_of(load: Load) -> Anchor {
   heights = load.rim.map(point => point.in_mm().y)
   (top, bottom) =
     (heights.min() else panic("a rim has points"), heights.max() else panic("a rim has points"))
-  above = whole_pixels(hand.sight.pixel_of(vec2(load.pose.center.x, top - 5)))
-  below = whole_pixels(hand.sight.pixel_of(vec2(load.pose.center.x, bottom + 5)))
+  above = whole_pixels(sight.current.pixel_of(vec2(load.pose.center.x, top - 5)))
+  below = whole_pixels(sight.current.pixel_of(vec2(load.pose.center.x, bottom + 5)))
   Anchor { x: above.0, top: above.1, bottom: below.1 }
 }
 
