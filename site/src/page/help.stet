@@ -1,21 +1,29 @@
 // The keyboard's shortcuts, and a dialog that explains the world.
 import icons { Icon }
 import widgets/dialog
-import widgets/shortcuts { Command }
+import widgets/shortcuts { Command, Keys }
 import ../colony/stroke { Tool }
 import ./hand
 import ./journeys
 import ./session
+import ./toolbar
 import ./watching
 
 type Action = pick_up(Tool) | undo | pause | hurry | list | go_back | explain
 
-const commands = [
-  Command { id: Action.pick_up(:cracker), label: "Cracker", keys: "c" },
-  Command { id: Action.pick_up(:wall), label: "Wall", keys: "w" },
-  Command { id: Action.pick_up(:door), label: "Door", keys: "d" },
-  Command { id: Action.pick_up(:pebble), label: "Pebble", keys: "b" },
-  Command { id: Action.pick_up(:erase), label: "Erase", keys: "e" },
+table key_for(tool: Tool) -> Keys {
+  :cracker => "c"
+  :wall    => "w"
+  :door    => "d"
+  :pebble  => "b"
+  :erase   => "e"
+}
+
+fn command_for(tool: Tool) -> Command<Action> {
+  Command { id: Action.pick_up(tool), label: toolbar.label_of(tool), keys: key_for(tool) }
+}
+
+const commands = Tool.all.map(command_for) + [
   Command { id: Action.undo, label: "Undo", keys: "z" },
   Command { id: Action.undo, label: "Undo", keys: "mod+z" },
   Command { id: Action.pause, label: "Pause or play", keys: "p" },

@@ -17,3 +17,17 @@ test "keys pick up a tool, pause the world and open the help" {
   tab.click("Close")
   expect tab.count(css("dialog")) == 0
 }
+
+test "each tool has a key, and the help lists it by the name that's on its button" {
+  set_time_limit(5m)
+  tab = open_tab("/")
+  for (key, name) in [
+    ("w", "Wall"), ("d", "Door"), ("b", "Pebble"), ("e", "Erase"), ("c", "Cracker"),
+  ] {
+    tab.press(key)
+    expect tab.texts(css(".tools [aria-pressed='true']")) == [name]
+  }
+
+  tab.press("?")
+  expect tab.texts(css("dialog dt"))[..5] == ["Cracker", "Wall", "Door", "Pebble", "Erase"]
+}

@@ -5,6 +5,7 @@ import extra/data_table { Query, column }
 import ../colony/journey { Journey, MemoryRange, Origin, Outcome }
 import ../colony/mood { Mood }
 import ../colony/ticks { in_seconds }
+import ./moods
 import ./session
 
 var is_shown = false
@@ -149,21 +150,13 @@ fn outline_of(number: Int) -> Text {
   points.map(point => "{F64(point.x).to_fixed(3)},{F64(point.y).to_fixed(3)}").join(" ")
 }
 
-table label_of(mood: Mood) -> Str {
-  :led         => "led"
-  :lost        => "going by feel"
-  :arguing     => "arguing"
-  :discovering => "finding a way"
-  :waiting     => "waiting for ants"
-}
-
 view Moods(spent: List<Int>) {
   <div class="bar" aria-hidden="true">
     for k, mood in bar_moods key k { <i class={mood.name} style.flex-grow={spent[k]}></i> }
   </div>
   <ul class="times">
     for k, mood in bar_moods key k {
-      <li class={mood.name}>"{label_of(mood)} {in_seconds(spent[k])}"</li>
+      <li class={mood.name}>"{moods.describe_time(mood)} {in_seconds(spent[k])}"</li>
     }
   </ul>
 }

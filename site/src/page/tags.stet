@@ -6,7 +6,7 @@ import ../colony/mood { Mood }
 import ../rules/roster { LoadId }
 import ../rules/yard { Load }
 import ./hand
-import ./legend
+import ./moods
 import ./session
 import ./sight
 import ./tag_places { Anchor, Place }
@@ -49,7 +49,7 @@ fn text_for(load: Load, haul: Haul) -> Text? {
   if haul.mood == :waiting {
     "needs {(load.shape.quorum - haul.crew.size).with_noun("more ant")}"
   } else if is_pointed_at {
-    "{haul.crew.size} ants, {legend.describe(haul.mood)}"
+    "{haul.crew.size} ants, {moods.describe_moment(haul.mood)}"
   } else {
     none
   }

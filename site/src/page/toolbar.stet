@@ -4,7 +4,8 @@ import ../colony/stroke { Tool }
 import ./hand
 import ./session
 
-table label_of(tool: Tool) -> Str {
+// The help lists the tools by these names too.
+pub table label_of(tool: Tool) -> Str {
   :cracker => "Cracker"
   :wall    => "Wall"
   :door    => "Door"

@@ -3,7 +3,7 @@ import icons { Icon }
 import ../colony/replay { Replay }
 import ../colony/ticks { in_seconds }
 import ./journeys
-import ./legend
+import ./moods
 import ./session
 
 // The keyboard's focus goes back to the row that the replay came from.
@@ -25,7 +25,7 @@ view Controls(replay: Replay) {
   <section class="replay" aria-label="Replay" on.mount={journeys.reveal_row(replay.journey.number)}>
     <h2>"Replay of journey {replay.journey.number}"</h2>
     <p class="mood {@mood.name}">
-      "{replay.snapshot().carriers.size.with_noun("ant")}, {legend.describe(@mood)}"
+      "{replay.snapshot().carriers.size.with_noun("ant")}, {moods.describe_moment(@mood)}"
     </p>
     <button on.click={go_back()}><Icon name={icons.arrow_left}/>"Back"</button>
     <input
