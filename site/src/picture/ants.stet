@@ -1,8 +1,8 @@
 // Ants, each cut out of one quad. A newcomer glows, and points the way that it remembers.
 import gpu
 import graphics { RenderPass }
-import math { pi, tau }
-import shading { Quad, Rgb, Rgba, Vec2, abs, exp, saturate, sin, smoothstep, srgb, vec2, white }
+import math { tau }
+import shading { Quad, Rgba, Vec2, abs, exp, saturate, sin, smoothstep, srgb, vec2, white }
 import ../bakery/outline
 import ../colony/snapshot { Glimpse }
 import ../colony/ticks { ticks_a_second }

@@ -2,7 +2,7 @@
 // crisp outer edge and dust on the inside, so that together they shade the area that was swept.
 import gpu
 import graphics { RenderPass }
-import shading { Rgb, Rgba, Vec2, exp, noise, smoothstep, srgb }
+import shading { Rgba, Vec2, noise, smoothstep, srgb }
 import ../bakery/shape { Pose, Shape }
 import ../colony/mood { Mood }
 import ../colony/slab

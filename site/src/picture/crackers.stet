@@ -2,7 +2,7 @@
 // out once so that drawing needn't visit every edge for every pixel.
 import gpu
 import graphics { RenderPass, Texture }
-import shading { Quad, Rgb, Rgba, Vec2, floor, fract, noise, smoothstep, srgb, vec2 }
+import shading { Quad, Rgb, Vec2, floor, fract, smoothstep, srgb, vec2 }
 import ../bakery/outline
 import ../bakery/shape { Pose, Shape }
 import ./ground

@@ -1,6 +1,6 @@
 // Slate paving with moss in its joints, and the heap of soil around the nest.
 import graphics { RenderPass }
-import shading { Rgb, Vec2, abs, exp, floor, fract, noise, rgb, smoothstep, srgb, vec2 }
+import shading { Rgb, Vec2, exp, floor, fract, noise, smoothstep, srgb, vec2 }
 import ../colony/slab
 import ./light { Lens, mottle }
 
