@@ -1,6 +1,7 @@
-// Where a tag goes so that it can be read. It's all in the page's pixels.
+// Where a tag goes so that it can be read. It's all in the page's pixels, and the sizes here have
+// to be kept in step with style.css.
 
-// A tag is no larger than this, in the styles that style.css gives it.
+// A tag is no larger than this.
 const tag_height = 24
 fn width_of(text: Str) -> Int { text.size * 7 + 42 }
 
