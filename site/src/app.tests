@@ -1,7 +1,7 @@
 // These follow the whole page as time passes. The tests of each part are in page/, and those of the
 // layout and of phones are beside this file. Places are in millimeters on the slab.
 import test_tabs { becomes_true, css, wait }
-import ./testing/driving { open_page, use_tool }
+import ./testing/driving { begin_stroke, open_page, row_times, standings, use_tool }
 import ./testing/looking { count_around, is_cracker, is_slate, look }
 import ./testing/twins { twin_of_first_world }
 
@@ -47,4 +47,29 @@ test "on a bare slab, a cracker from the box is carried home and eaten" {
   wait(1s)
   look(tab)
   expect count_around(tab, 273, 95, 5, is_cracker) < 30
+}
+
+// Keep this in step with README.md.
+test "README.md's first thing to try brings a cracker home, and replays its journey" {
+  set_time_limit(10m)
+  tab = open_page()
+  for button in ["Pebble garden", "Bare slab"] { tab.click(button) }
+  wait(50ms)
+  turns = List.filled_by(12, k => F64(k * 30).to_radians())
+  begin_stroke(tab, turns.map(turn => (224 + turn.cos() * 13, 95 + turn.sin() * 13)))
+  tab.pointer_up()
+  expect tab.has_text(css(".tag"), "more ants")
+  expect becomes_true(10s, () => tab.texts(css(".tally li"))[2] == "1 brought home")
+
+  tab.click("Journeys")
+  expect standings(tab) == ["home"]
+  for button in ["Watch journey 1", "Play"] { tab.click(button) }
+  wait(1100ms)
+  expect tab.texts(css(".replay time")) == ["1.0 s of {row_times(tab)[0]}"]
+  tab.click("Back")
+  expect tab.count(css(".replay")) == 0
+
+  use_tool(tab, "Wall", [(255, 70), (255, 120)])
+  tab.click("Try again: journey 1")
+  expect standings(tab) == ["under way", "home"] and tab.is_visible("again of 1")
 }
