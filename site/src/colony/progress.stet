@@ -43,6 +43,13 @@ pub fn Progress.is_elated(self) -> Bool { @elation > 0 }
 
 // One tick has passed. `walk_home` is none if there's no way.
 pub fn Progress.follow(edit self, walk_home: F32?, obstacles: Frozen<List<Obstacle>>) {
+  // Neither a change to the walls and pebbles nor travel with no way home is ever progress.
+  claim if old @records.last() is some(newest) and newest.obstacles != obstacles {
+    @is_still_stalled(old self)
+  }
+
+  claim if walk_home is none { @is_still_stalled(old self) }
+
   @elation = max(@elation - 1, 0)
   @stalled += 1
   if @measure(walk_home, obstacles) {
@@ -51,12 +58,12 @@ pub fn Progress.follow(edit self, walk_home: F32?, obstacles: Frozen<List<Obstac
   }
 }
 
+spec fn Progress.is_still_stalled(self, a_tick_ago: Progress) -> Bool {
+  @stalled == a_tick_ago.stalled + 1 and @elation <= a_tick_ago.elation
+}
+
 // Brings the records up to date, and returns whether the crew has made progress.
 fn Progress.measure(edit self, walk_home: F32?, obstacles: Frozen<List<Obstacle>>) -> Bool {
-  // Neither a change to the walls and pebbles nor travel with no way home is ever progress.
-  claim if old @records.last() is some(newest) and newest.obstacles != obstacles { not result }
-  claim if walk_home is none { not result }
-
   if @records.is_empty() { @records.push(Record { obstacles }) }
   if @newest().obstacles != obstacles { @has_new_layout = true }
   walk = walk_home else return false
