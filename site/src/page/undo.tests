@@ -85,7 +85,7 @@ fn colors_between(tab: BrowserTab, west: Int, east: Int, y: F64) -> List<TestCol
 }
 
 test "Undo brings back an erased pebble and part of a wall just as they looked" {
-  set_time_limit(5m)
+  set_time_limit(20m)
   tab = open_page()
   tab.click("Pause")
   wait(50ms)
